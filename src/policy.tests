@@ -1,0 +1,42 @@
+import ./helpers { day, span }
+import ./schedule { Dated }
+
+fn july_policy(rates: [(Str, Rate)]) -> Policy {
+  var policy = Policy { fiscal_start: FiscalStart { month: 7, day: 1 }, rates: Schedule<Rate>() }
+  for (first, value) in rates {
+    expect policy.rates.add(Dated { first: day(first), last: none, value })
+  }
+
+  policy
+}
+
+fn outline(policy: Policy, first: Str, last: Str) -> List<Text> {
+  policy.divide(span(first, last)).map(period => {
+    "FY{period.terms.fiscal_year} {period.dates} {money.percent(period.terms.rate)}"
+  })
+}
+
+test "a year is divided at the fiscal year boundary, even if the rate stays the same" {
+  expect outline(july_policy([("2020-07-01", 50)]), "2027-01-01", "2027-12-31")
+    == ["FY2027 2027-01-01 to 2027-06-30 50%", "FY2028 2027-07-01 to 2027-12-31 50%"]
+}
+
+test "a year that's also a fiscal year stays whole" {
+  policy = july_policy([("2027-07-01", 50), ("2028-07-01", 52)])
+  expect outline(policy, "2027-07-01", "2028-06-30") == ["FY2028 2027-07-01 to 2028-06-30 50%"]
+}
+
+test "a year is also divided where only the rate changes" {
+  policy = july_policy([("2020-07-01", 50), ("2027-07-01", 52), ("2027-12-31", 54)])
+  expect outline(policy, "2027-06-30", "2027-12-31") == [
+    "FY2027 2027-06-30 to 2027-06-30 50%",
+    "FY2028 2027-07-01 to 2027-12-30 52%",
+    "FY2028 2027-12-31 to 2027-12-31 54%",
+  ]
+}
+
+test "a day with no rate is refused" {
+  expect july_policy([("2027-01-02", 50)]).divide(span("2027-01-01", "2027-12-31")) fails NoRate {
+    day: 20_819,
+  }
+}
