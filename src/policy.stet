@@ -3,7 +3,11 @@ import ./days { Day, FiscalStart, Span }
 import ./money { Rate }
 import ./schedule { Schedule }
 
-pub data Policy { fiscal_start: FiscalStart, rates: Schedule<Rate> }
+pub data Policy {
+  fiscal_start: FiscalStart,
+  rates: Schedule<Rate>,
+  excluded: Set<Text> = Set(),  // These categories earn no overhead.
+}
 
 // What applies on one day.
 pub data Terms { fiscal_year: Int, rate: Rate }

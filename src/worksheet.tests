@@ -1,0 +1,38 @@
+import ./budget { Kind }
+import ./days { FiscalStart, Span }
+import ./helpers { day, span }
+import ./money { Rate }
+import ./schedule { Dated, Schedule }
+
+// The rate is 50% until June 30, 2027, and then 60%.
+fn sample_policy() -> Policy {
+  var rates = Schedule<Rate>()
+  expect rates.add(Dated { first: day("2026-07-01"), last: none, value: 50 })
+  expect rates.add(Dated { first: day("2027-07-01"), last: none, value: 60 })
+  Policy { fiscal_start: FiscalStart { month: 7, day: 1 }, rates, excluded: Set.of(["tuition"]) }
+}
+
+fn calendar_year(year: Int, lines: [(Kind, Text, Amount)]) -> Year {
+  dates = span("{year}-01-01", "{year}-12-31")
+  Year { dates, items: lines.map(((kind, name, amount)) => Item { kind, name, amount, dates }) }
+}
+
+fn part_totals(policy: Policy, years: [Year]) -> List<Totals> {
+  calculate(policy, years).flat_map(sheet => sheet.parts.map(part => part.totals))
+}
+
+test "each part gets its own rate, and an excluded cost earns nothing" {
+  year = calendar_year(2027, [(:cost("supplies"), "Kits", 36_500), (:cost("tuition"), "Bo", 3650)])
+  expect part_totals(sample_policy(), [year]) == [
+    Totals { direct: 19_910, eligible: 18_100, overhead: 9050 },
+    Totals { direct: 20_240, eligible: 18_400, overhead: 11_040 },
+  ]
+  expect calculate(sample_policy(), [year])[0].totals().cost() == 60_240
+}
+
+test "a cost on one day gets that day's rate" {
+  (date, overhead) = each(("2027-06-30", Usd(500)), ("2027-07-01", Usd(600)))
+  trip = Item { kind: :cost("travel"), name: "Trip", amount: 1000, dates: span(date, date) }
+  year = Year { dates: span("2027-01-01", "2027-12-31"), items: [trip] }
+  expect calculate(sample_policy(), [year])[0].totals().overhead == overhead
+}
