@@ -1,0 +1,98 @@
+// Reads the words of one line, from left to right.
+import shlex
+import unicode
+import ./days { Day, Span }
+import ./money { Amount, Percent }
+
+// What's wrong with the input, in words for the user.
+pub data Mistake { message: Text }
+
+pub type Fields { words: List<Text>, at: Size = 0 }
+
+pub fn Fields.new(line: Str) -> Fields {
+  words = shlex.split(line, skip_comments: true) else fail Mistake {
+    message: `a quote isn't closed. Put a name with an apostrophe in double quotes, as in "O'Hara"`,
+  }
+
+  Fields { words }
+}
+
+pub fn Fields.is_done(self) -> Bool { @at >= @words.size }
+
+pub fn Fields.word(edit self, wanted: Str) -> Text {
+  word = @words.get(@at) else fail Mistake { message: "expected {wanted}, but the line ends" }
+  if unicode.trim(word).is_empty() { fail unexpected(wanted, word) }
+  @at += 1
+  word
+}
+
+pub fn unexpected(wanted: Str, found: Str) -> Mistake {
+  Mistake { message: "expected {wanted}, but found \"{found}\"" }
+}
+
+// Takes the next word only if it's this one.
+fn Fields.accept(edit self, keyword: Str) -> Bool {
+  is_next = @words.get(@at) == keyword
+  if is_next { @at += 1 }
+  is_next
+}
+
+pub fn Fields.end(self) {
+  if @words.get(@at) is some(word) { fail unexpected("the end of the line", word) }
+}
+
+pub fn Fields.amount(edit self) -> Amount {
+  wanted = "an amount such as 1,250.00"
+  word = @word(wanted)
+  money.parse_amount(word) else fail unexpected(wanted, word)
+}
+
+pub fn Fields.percent(edit self) -> Percent {
+  wanted = "a percentage such as 54.5%, with at most four decimal places"
+  word = @word(wanted)
+  money.parse_percent(word) else fail unexpected(wanted, word)
+}
+
+fn Fields.day(edit self) -> Day {
+  wanted = "a date such as 2027-07-01"
+  word = @word(wanted)
+  days.parse_day(word) else fail unexpected(wanted, word)
+}
+
+fn Fields.day_after(edit self, keyword: Str) -> Day {
+  wanted = "\"{keyword}\" and a date"
+  word = @word(wanted)
+  if word != keyword { fail unexpected(wanted, word) }
+  @day()
+}
+
+fn Fields.last_day(edit self, first: Day) -> Day {
+  last = @day_after("to")
+  if last < first {
+    fail Mistake { message: "{days.date(last)} is before {days.date(first)}" }
+  }
+
+  last
+}
+
+// Reads `from DATE to DATE` or `on DATE`.
+pub fn Fields.span(edit self) -> Span {
+  if @accept("on") {
+    day = @day()
+    return Span { first: day, last: day }
+  }
+
+  first = @day_after("from")
+  Span { first, last: @last_day(first) }
+}
+
+// Reads `from DATE`, which may be followed by `to DATE`.
+pub fn Fields.open_span(edit self) -> (Day, Day?) {
+  first = @day_after("from")
+  (first, if @is_done() { none } else { @last_day(first) })
+}
+
+// Two names are the same if they differ only in case or spacing.
+pub fn key(name: Str) -> Text {
+  unicode.name_key(name.replace("\u{a0}", " ").words().list().join(" "))
+}

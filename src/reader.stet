@@ -1,0 +1,116 @@
+// Reads the input files. README.md describes their format.
+import ./budget { Item, Kind, Year }
+import ./days { FiscalStart, Span }
+import ./fields { Fields, Mistake }
+import ./money { Amount, Rate }
+import ./policy { Policy }
+import ./schedule { Dated, Schedule }
+
+pub data BadLine { line_number: Int, message: Text }
+
+pub data Proposal { policy: Policy, years: List<Year> }
+
+// What has been read so far, from any number of files.
+pub type Reader {
+  fiscal_start: FiscalStart? = none,
+  rates: Schedule<Rate> = Schedule<Rate>(),
+  excluded: Set<Text> = Set(),
+  years: List<Year> = [],
+  all_amounts: Amount = 0,
+}
+
+pub fn Reader.new() -> Reader { Reader {} }
+
+pub fn Reader.read(edit self, text: Str) {
+  for index, line in text.lines() {
+    @read_line(line) catch mistake {
+      fail BadLine { line_number: index + 1, message: mistake.message }
+    }
+  }
+}
+
+fn refuse(take message: Text) -> Mistake { Mistake { message } }
+
+fn Reader.read_line(edit self, text: Str) {
+  var line = Fields(text)
+  if line.is_done() { return }
+
+  wanted = "fiscal-year-starts, rate, exclude, year or cost"
+  keyword = line.word(wanted)
+  match keyword {
+    "fiscal-year-starts" => @read_fiscal_start(edit line)
+    "rate" => @read_rate(edit line)
+    "exclude" => @excluded.extend(categories(edit line))
+    "year" => @read_year(edit line)
+    "cost" => @read_cost(edit line)
+    else => fail fields.unexpected(wanted, keyword)
+  }
+
+  line.end()
+}
+
+fn Reader.read_fiscal_start(edit self, edit line: Fields) {
+  if @fiscal_start is not none { fail refuse("the fiscal year's start was already given") }
+  wanted = "a month and day such as 07-01"
+  word = line.word(wanted)
+  start = FiscalStart.parse(word) else fail fields.unexpected(wanted, word)
+  @fiscal_start = start
+}
+
+fn Reader.read_rate(edit self, edit line: Fields) {
+  value = Rate.of(line.percent()) else fail refuse("a rate can't be above 1000%")
+  (first, last) = line.open_span()
+  if not @rates.add(Dated { first, last, value }) {
+    fail refuse("this rate's dates overlap another rate's")
+  }
+}
+
+fn category(edit line: Fields) -> Text { fields.key(line.word("a category")) }
+
+fn categories(edit line: Fields) -> List<Text> {
+  var all: List<Text> = [category(edit line)]
+  while not line.is_done() { all.push(category(edit line)) }
+  all
+}
+
+fn Reader.read_year(edit self, edit line: Fields) {
+  dates = line.span()
+  if dates.days() > days.year_length(dates.first) {
+    fail refuse("a budget year can't be longer than twelve months")
+  }
+
+  if @years.last() is some(previous) and dates.first <= previous.dates.last {
+    fail refuse("this year has to start after the one before it, {previous.dates}")
+  }
+
+  @years.push(Year { dates, items: [] })
+}
+
+fn Reader.read_cost(edit self, edit line: Fields) {
+  kind = Kind.cost(category(edit line))
+  name = line.word("a description")
+  amount = line.amount()
+  @add_item(edit line, kind, name, amount)
+}
+
+// Adds an item to the latest year. The rest of the line may narrow it to some of that year's days.
+fn Reader.add_item(edit self, edit line: Fields, take kind: Kind, take name: Text, amount: Amount) {
+  edit year = @years.last() else fail refuse("this has to come after a \"year\" line")
+  dates = if line.is_done() { year.dates } else { line.span() }
+  if not year.dates.covers(dates) {
+    fail refuse("these dates aren't within their budget year, {year.dates}")
+  }
+
+  @all_amounts = Amount.of(@all_amounts + amount)
+    else fail refuse("the amounts add up to more than {money.dollars(money.max_amount)}")
+  year.items.push(Item { kind, name, amount, dates })
+}
+
+pub fn Reader.finish(take self) -> Proposal {
+  fiscal_start = @fiscal_start else fail refuse("there's no \"fiscal-year-starts\" line")
+  if @years.is_empty() { fail refuse("there's no \"year\" line") }
+  Proposal {
+    policy: Policy { fiscal_start, rates: take @rates, excluded: take @excluded },
+    years: take @years,
+  }
+}

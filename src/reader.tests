@@ -1,0 +1,83 @@
+import ./helpers { day, span }
+
+const opening = """
+  fiscal-year-starts 07-01
+  rate 50% from 2026-07-01 to 2027-06-30
+  year from 2027-01-01 to 2027-12-31
+  """
+
+fn proposal_of(text: Str) -> Proposal {
+  var reader = Reader()
+  reader.read(text)
+  reader.finish()
+}
+
+// Returns the message for a line that follows the opening.
+fn refusal(line: Str) -> Text {
+  _ = proposal_of("{opening}\n{line}") catch e {
+    return match e {
+      BadLine(bad) => "{bad.line_number}: {bad.message}"
+      Mistake(mistake) => mistake.message
+    }
+  }
+
+  "accepted"
+}
+
+test "a file may have comments, blank lines, CR LF and a byte-order mark" {
+  proposal = proposal_of(
+    "\u{feff}# Ada's grant\r\n\r\n{opening}\r\n"
+      + "  cost Travel \"O'Hare #2\" $1,200 on 2027-03-04  # it's cheap\r\n"
+      + "exclude Equipment \"Patient  Care\""
+  )
+  dates = span("2027-03-04", "2027-03-04")
+  expect proposal.years[0].items
+    == [Item { kind: :cost("travel"), name: "O'Hare #2", amount: 1200, dates }]
+  expect proposal.policy.excluded.keys() == ["equipment", "patient care"]
+  expect proposal.policy.rates.on(day("2027-06-30")) == 50
+  expect proposal.policy.rates.on(day("2027-07-01")) is none
+}
+
+test "a line that's malformed is refused" {
+  expect refusal("costs travel Trip 5").ends_with(`but found "costs"`)
+  expect refusal("cost travel 500") == "4: expected an amount such as 1,250.00, but the line ends"
+  expect refusal("cost travel Trip -5") == `4: expected an amount such as 1,250.00, but found "-5"`
+  expect refusal(`cost travel " " 5`) == `4: expected a description, but found " "`
+  expect refusal("cost travel Trip 5 000") == `4: expected "from" and a date, but found "000"`
+  expect refusal("cost travel O'Hare 5").starts_with("4: a quote isn't closed")
+  expect refusal("cost travel Trip 5 on 2027-02-29")
+    == `4: expected a date such as 2027-07-01, but found "2027-02-29"`
+  expect refusal("cost travel Trip 5 on 2027-02-28 x")
+    == `4: expected the end of the line, but found "x"`
+  expect refusal("rate 0.5 from 2028-01-01").starts_with("4: expected a percentage")
+  expect refusal("exclude") == "4: expected a category, but the line ends"
+}
+
+test "a line that contradicts another is refused" {
+  expect refusal("fiscal-year-starts 10-01") == "4: the fiscal year's start was already given"
+  expect refusal("rate 52% from 2027-06-30") == "4: this rate's dates overlap another rate's"
+  expect refusal("rate 52% from 2028-01-02 to 2028-01-01") == "4: 2028-01-01 is before 2028-01-02"
+  expect refusal("year from 2027-12-31 to 2028-06-30")
+    == "4: this year has to start after the one before it, 2027-01-01 to 2027-12-31"
+  expect refusal("cost travel Trip 5 from 2027-12-01 to 2028-01-01")
+    == "4: these dates aren't within their budget year, 2027-01-01 to 2027-12-31"
+}
+
+test "the limits" {
+  expect refusal("rate 1000% from 2028-01-01") == "accepted"
+  expect refusal("rate 1000.0001% from 2028-01-01") == "4: a rate can't be above 1000%"
+  expect refusal("year from 2028-02-29 to 2029-02-28") == "accepted"
+  expect refusal("year from 2028-01-01 to 2029-01-01")
+    == "4: a budget year can't be longer than twelve months"
+  expect refusal("cost a b 1,000,000,000,000,000\ncost a b 0.01")
+    == "5: the amounts add up to more than 1,000,000,000,000,000.00"
+}
+
+test "what's required can't be left out" {
+  expect proposal_of("") fails Mistake { message: "there's no \"fiscal-year-starts\" line" }
+  expect proposal_of("fiscal-year-starts 07-01") fails Mistake {
+    message: "there's no \"year\" line",
+  }
+
+  expect proposal_of("cost travel Trip 5") fails BadLine { line_number: 1, .. }
+}
