@@ -16,12 +16,14 @@ pub type Reader {
   rates: Schedule<Rate> = Schedule<Rate>(),
   excluded: Set<Text> = Set(),
   years: List<Year> = [],
+  is_in_year: Bool = false,  // A year ends with its file, so the next file can't add to it.
   all_amounts: Amount = 0,
 }
 
 pub fn Reader.new() -> Reader { Reader {} }
 
 pub fn Reader.read(edit self, text: Str) {
+  @is_in_year = false
   for index, line in text.lines() {
     @read_line(line) catch mistake {
       fail BadLine { line_number: index + 1, message: mistake.message }
@@ -84,6 +86,7 @@ fn Reader.read_year(edit self, edit line: Fields) {
   }
 
   @years.push(Year { dates, items: [] })
+  @is_in_year = true
 }
 
 fn Reader.read_cost(edit self, edit line: Fields) {
@@ -95,7 +98,11 @@ fn Reader.read_cost(edit self, edit line: Fields) {
 
 // Adds an item to the latest year. The rest of the line may narrow it to some of that year's days.
 fn Reader.add_item(edit self, edit line: Fields, take kind: Kind, take name: Text, amount: Amount) {
-  edit year = @years.last() else fail refuse("this has to come after a \"year\" line")
+  if not @is_in_year {
+    fail refuse("this has to come after a \"year\" line in the same file")
+  }
+
+  edit year = @years.last() else panic("a year has been read")
   dates = if line.is_done() { year.dates } else { line.span() }
   if not year.dates.covers(dates) {
     fail refuse("these dates aren't within their budget year, {year.dates}")

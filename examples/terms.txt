@@ -1,0 +1,8 @@
+# What the university has negotiated. The figures are made up.
+fiscal-year-starts 07-01
+
+rate 54.5% from 2026-07-01 to 2027-06-30
+rate 56%   from 2027-07-01 to 2028-06-30
+rate 57%   from 2028-07-01                # until a later rate starts
+
+exclude equipment tuition
