@@ -29,7 +29,10 @@ fn run(options: Options) {
 
   proposal = input.finish() catch mistake { fail Failure.invalid(mistake.message) }
   sheets = worksheet.calculate(proposal.policy, proposal.years) catch gap {
-    fail Failure.invalid("no rate covers {days.date(gap.day)}")
+    fail Failure.invalid(match gap {
+      :no_rate(day) => "no rate covers {days.date(day)}"
+      :no_cap(day) => "no salary cap covers {days.date(day)}, when a salary is charged"
+    })
   }
 
   output = report.render(proposal.policy, proposal.years, sheets)

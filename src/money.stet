@@ -7,6 +7,7 @@ pub type Percent = Decimal(4)
 pub const max_amount: Usd = 1_000_000_000_000_000
 pub type Rate = Percent where 0 <= it <= 1000
 
+pub type Effort = Percent where 0 <= it <= 100  // a person's share of time on the project
 pub type Amount = Usd where 0 <= it <= max_amount
 
 // 100%, in a Percent's units.

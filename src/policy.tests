@@ -36,7 +36,14 @@ test "a year is also divided where only the rate changes" {
 }
 
 test "a day with no rate is refused" {
-  expect july_policy([("2027-01-02", 50)]).divide(span("2027-01-01", "2027-12-31")) fails NoRate {
-    day: 20_819,
-  }
+  expect july_policy([("2027-01-02", 50)]).divide(span("2027-01-01", "2027-12-31")) fails :no_rate(
+    20_819
+  )
+}
+
+test "a year is divided where the salary cap changes" {
+  var policy = july_policy([("2020-07-01", 50)])
+  expect policy.caps.add(Dated { first: day("2028-01-01"), last: none, value: 200_000 })
+  expect outline(policy, "2027-07-01", "2028-06-30")
+    == ["FY2028 2027-07-01 to 2027-12-31 50%", "FY2028 2028-01-01 to 2028-06-30 50%"]
 }

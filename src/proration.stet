@@ -2,8 +2,8 @@
 //
 // A period's share is the rounded running total at its end, less the rounded running total at its
 // start. So the roundings cancel, and the shares add back up however many periods there are.
-import ./days { Span }
-import ./money { Amount, is_nearest }
+import ./days { Span, YearLength }
+import ./money { Amount, Effort, is_nearest }
 
 // The share of a cost, spread evenly over `dates`, that falls in `period`.
 pub fn cost_share(amount: Amount, dates: Span, period: Span) -> Amount {
@@ -15,4 +15,19 @@ fn spent_through(amount: Amount, dates: Span, day: Int) -> Amount {
 
   amount.mul_div(dates.days_through(day), dates.days(), :half_up)
     else panic("a share is at most the amount")
+}
+
+// Someone's time on the project. Each of its days earns 1/year_length of a year's pay.
+pub data Work { effort: Effort, dates: Span, year_length: YearLength }
+  where dates.days() <= year_length
+
+// The pay for the work that falls in `period`.
+pub fn salary_share(annual: Amount, work: Work, period: Span) -> Amount {
+  earned_through(annual, work, period.last) - earned_through(annual, work, period.first - 1)
+}
+
+fn earned_through(annual: Amount, work: Work, day: Int) -> Amount {
+  worked = work.effort.units * work.dates.days_through(day)
+  annual.mul_div(worked, money.whole * work.year_length, :half_up)
+    else panic("a share is at most the salary")
 }

@@ -11,3 +11,10 @@ test "a cost falls only on its own dates" {
   expect cost_share(100, days_of(10, 19), days_of(0, 12)) == 30
   expect cost_share(money.max_amount, days_of(10, 19), days_of(0, 365)) == money.max_amount
 }
+
+test "a salary is prorated over twelve months, whatever the length of the work" {
+  summer = Work { effort: 50, dates: days_of(100, 172), year_length: 365 }
+  expect salary_share(100_000, summer, days_of(0, 364)) == 10_000
+  expect salary_share(100_000, summer, days_of(0, 100)) == 136.99
+  expect salary_share(100_000, summer, days_of(101, 364)) == 9863.01
+}

@@ -2,7 +2,7 @@
 import ./budget { Item, Kind, Year }
 import ./days { FiscalStart, Span }
 import ./fields { Fields, Mistake }
-import ./money { Amount, Rate }
+import ./money { Amount, Effort, Rate }
 import ./policy { Policy }
 import ./schedule { Dated, Schedule }
 
@@ -14,6 +14,7 @@ pub data Proposal { policy: Policy, years: List<Year> }
 pub type Reader {
   fiscal_start: FiscalStart? = none,
   rates: Schedule<Rate> = Schedule<Rate>(),
+  caps: Schedule<Amount> = Schedule<Amount>(),
   excluded: Set<Text> = Set(),
   years: List<Year> = [],
   is_in_year: Bool = false,  // A year ends with its file, so the next file can't add to it.
@@ -37,13 +38,15 @@ fn Reader.read_line(edit self, text: Str) {
   var line = Fields(text)
   if line.is_done() { return }
 
-  wanted = "fiscal-year-starts, rate, exclude, year or cost"
+  wanted = "fiscal-year-starts, rate, salary-cap, exclude, year, salary or cost"
   keyword = line.word(wanted)
   match keyword {
     "fiscal-year-starts" => @read_fiscal_start(edit line)
     "rate" => @read_rate(edit line)
+    "salary-cap" => @read_cap(edit line)
     "exclude" => @excluded.extend(categories(edit line))
     "year" => @read_year(edit line)
+    "salary" => @read_salary(edit line)
     "cost" => @read_cost(edit line)
     else => fail fields.unexpected(wanted, keyword)
   }
@@ -67,7 +70,23 @@ fn Reader.read_rate(edit self, edit line: Fields) {
   }
 }
 
-fn category(edit line: Fields) -> Text { fields.key(line.word("a category")) }
+fn Reader.read_cap(edit self, edit line: Fields) {
+  value = line.amount()
+  (first, last) = line.open_span()
+  if not @caps.add(Dated { first, last, value }) {
+    fail refuse("this cap's dates overlap another cap's")
+  }
+}
+
+// A salary that was entered as a plain cost would escape the cap.
+fn category(edit line: Fields) -> Text {
+  name = fields.key(line.word("a category"))
+  if name is "salary" | "salaries" {
+    fail refuse("\"{name}\" has its own rules and its own kind of line, so it can't be a category")
+  }
+
+  name
+}
 
 fn categories(edit line: Fields) -> List<Text> {
   var all: List<Text> = [category(edit line)]
@@ -87,6 +106,13 @@ fn Reader.read_year(edit self, edit line: Fields) {
 
   @years.push(Year { dates, items: [] })
   @is_in_year = true
+}
+
+fn Reader.read_salary(edit self, edit line: Fields) {
+  name = line.word("a person's name")
+  annual = line.amount()
+  effort = Effort.of(line.percent()) else fail refuse("a share of time can't be above 100%")
+  @add_item(edit line, :salary(effort), name, annual)
 }
 
 fn Reader.read_cost(edit self, edit line: Fields) {
@@ -117,7 +143,7 @@ pub fn Reader.finish(take self) -> Proposal {
   fiscal_start = @fiscal_start else fail refuse("there's no \"fiscal-year-starts\" line")
   if @years.is_empty() { fail refuse("there's no \"year\" line") }
   Proposal {
-    policy: Policy { fiscal_start, rates: take @rates, excluded: take @excluded },
+    policy: Policy { fiscal_start, rates: take @rates, caps: take @caps, excluded: take @excluded },
     years: take @years,
   }
 }

@@ -81,3 +81,15 @@ test "what's required can't be left out" {
 
   expect proposal_of("cost travel Trip 5") fails BadLine { line_number: 1, .. }
 }
+
+test "salaries and caps" {
+  proposal =
+    proposal_of("{opening}\nsalary-cap 200,000 from 2027-01-01\nsalary Ada 250,000 8.3333%")
+  expect proposal.policy.caps.on(day("2027-01-01")) == 200_000
+  expect proposal.years[0].items[0].kind == :salary(8.3333)
+  expect refusal("salary Ada 250,000 100.0001%") == "4: a share of time can't be above 100%"
+  expect refusal("salary-cap 1 from 2027-01-01\nsalary-cap 2 from 2027-01-01")
+    == "5: this cap's dates overlap another cap's"
+  expect refusal(each("cost Salaries Ada 250,000", "exclude salary"))
+    .ends_with("can't be a category")
+}

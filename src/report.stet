@@ -18,6 +18,7 @@ pub fn render(policy: Policy, years: [Year], sheets: [YearSheet]) -> Text {
   var sections: List<Text> = [terms(policy)]
   for index, year in years { sections.push(year_section(index + 1, year, sheets[index])) }
   sections.push(summary(years, sheets))
+  if sheets.any(sheet => sheet.over_cap() > 0) { sections.push(over_cap_section(sheets)) }
   sections.push("{rounding_note}\n")
   sections.join("\n")
 }
@@ -32,9 +33,14 @@ fn terms(policy: Policy) -> Text {
 
   rows: List<Row> = [
     ["  Fiscal year starts", "{time.month_names[start.month - 1]} {start.day}"],
+    ["  Salary cap", cap_terms(policy)],
     ["  Excluded categories", excluded],
   ]
   "TERMS\n\n{unicode.format_table(rows, [])}"
+}
+
+fn cap_terms(policy: Policy) -> Text {
+  if policy.caps.entries.is_empty() { "none" } else { "by date, as shown for each part" }
 }
 
 // The year is one table, so that the columns of its parts line up.
@@ -52,12 +58,10 @@ fn year_section(number: Int, year: Year, sheet: YearSheet) -> Text {
 fn part_rows(year: Year, part: Part) -> List<Row> {
   period = part.period
   heading = "FY{period.terms.fiscal_year}: {period.dates}"
-  var rows: List<Row> = [
-    [heading, period.dates.days().with_noun("day", "days"), "Charged", "Eligible"],
-  ]
+  var rows: List<Row> = [[heading, period_terms(period), "Charged", "Eligible"]]
   for index, item in year.items {
     if item.dates.days_in(period.dates) > 0 {
-      rows.append(share_rows(item, period, part.shares[index]))
+      rows.append(share_rows(year, item, period, part.shares[index]))
     }
   }
 
@@ -71,14 +75,36 @@ fn part_rows(year: Year, part: Part) -> List<Row> {
   rows
 }
 
-fn share_rows(item: Item, period: Period, share: Share) -> List<Row> {
-  label = match item.kind {
-    :cost(category) if share.treatment is :excluded => "{category}, excluded"
-    :cost(category) => "{category}"
-  }
+fn period_terms(period: Period) -> Text {
+  length = period.dates.days().with_noun("day", "days")
+  if period.terms.cap is some(cap) { "{length}, salary cap {dollars(cap)}" } else { length }
+}
 
-  arithmetic = prorated(dollars(item.amount), item.dates.days_in(period.dates), item.dates.days())
-  [["  {item.name} ({label})", arithmetic, dollars(share.charged), dollars(share.eligible)]]
+fn share_rows(year: Year, item: Item, period: Period, share: Share) -> List<Row> {
+  day_count = item.dates.days_in(period.dates)
+  spread = prorated(dollars(item.amount), day_count, item.dates.days())
+  match item.kind {
+    :cost(category) if share.treatment is :excluded => {
+      [share_row(item, "{category}, excluded", spread, share)]
+    }
+    :cost(category) => [share_row(item, category, spread, share)]
+    :salary(effort) => salary_rows(item, prorated(percent(effort), day_count, year.length()), share)
+  }
+}
+
+fn share_row(item: Item, label: Str, arithmetic: Str, share: Share) -> Row {
+  ["  {item.name} ({label})", arithmetic, dollars(share.charged), dollars(share.eligible)]
+}
+
+fn salary_rows(item: Item, worked: Str, share: Share) -> List<Row> {
+  pay = "{dollars(item.amount)} x {worked}"
+  :capped(cap, excess) = share.treatment else return [share_row(item, "salary", pay, share)]
+  paid = dollars(share.charged + excess)
+  [
+    share_row(item, "salary, capped", "{dollars(cap)} x {worked}", share),
+    ["    before the cap", "{pay} = {paid}"],
+    ["    excess, not charged", "{paid} - {dollars(share.charged)} = {dollars(excess)}"],
+  ]
 }
 
 fn prorated(amount: Str, day_count: Int, out_of: Int) -> Text {
@@ -125,4 +151,11 @@ fn summary_row(label: Str, dates: Span, totals: Totals) -> Row {
     dollars(totals.overhead),
     dollars(totals.cost()),
   ]
+}
+
+fn over_cap_section(sheets: [YearSheet]) -> Text {
+  var rows: List<Row> = [["Year", "Excess"]]
+  for index, sheet in sheets { rows.push(["{index + 1}", dollars(sheet.over_cap())]) }
+  rows.push(["All", dollars(sheets.sum(sheet => sheet.over_cap()))])
+  "SALARY ABOVE THE CAP, not charged to the grant\n\n{unicode.format_table(rows, [:left, :right])}"
 }

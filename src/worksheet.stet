@@ -1,11 +1,11 @@
 // Works out each year's eligible spending and overhead, and keeps every step for the report.
 import ./budget { Item, Year }
 import ./money { Amount, Usd }
-import ./policy { Period, Policy }
-import ./proration
+import ./policy { Gap, Period, Policy }
+import ./proration { Work }
 
 // The rule that decided how much of a share is eligible.
-pub type Treatment = in_full | excluded
+pub type Treatment = in_full | excluded | capped(cap: Amount, excess: Amount)
 
 // What one item costs in one period.
 pub data Share { charged: Amount, eligible: Amount, treatment: Treatment }
@@ -29,6 +29,15 @@ pub fn add_up(all: [Totals]) -> Totals {
 
 pub fn YearSheet.totals(self) -> Totals { add_up(@parts.map(part => part.totals)) }
 
+// The salary above the cap, which is in none of the totals.
+pub fn YearSheet.over_cap(self) -> Usd {
+  @parts.sum(part => part.shares.sum(share => share.excess()))
+}
+
+fn Share.excess(self) -> Usd {
+  if @treatment is :capped(_, excess) { excess } else { 0 }
+}
+
 // Returns a sheet for each year.
 pub fn calculate(policy: Policy, years: [Year]) -> List<YearSheet> {
   var sheets = List<YearSheet>()
@@ -44,7 +53,7 @@ fn calculate_year(policy: Policy, year: Year) -> YearSheet {
 
 fn calculate_part(policy: Policy, year: Year, period: Period) -> Part {
   var shares = List<Share>()
-  for item in year.items { shares.push(share_of(policy, item, period)) }
+  for item in year.items { shares.push(share_of(policy, year, item, period)) }
 
   direct = shares.sum(share => Usd(share.charged))
   eligible = shares.sum(share => Usd(share.eligible))
@@ -52,15 +61,42 @@ fn calculate_part(policy: Policy, year: Year, period: Period) -> Part {
   Part { period, shares, totals: Totals { direct, eligible, overhead } }
 }
 
-fn share_of(policy: Policy, item: Item, period: Period) -> Share {
+fn share_of(policy: Policy, year: Year, item: Item, period: Period) -> Share {
   match item.kind {
-    :cost(category) => {
-      charged = proration.cost_share(item.amount, item.dates, period.dates)
-      if policy.excluded.has(category) {
-        Share { charged, eligible: 0, treatment: :excluded }
-      } else {
-        Share { charged, eligible: charged, treatment: :in_full }
+    :cost(category) => cost_share(item, period, policy.excluded.has(category))
+    :salary(effort) => {
+      if lacks_cap(policy, item, period) {
+        fail Gap.no_cap(max(item.dates.first, period.dates.first))
       }
+
+      work = Work { effort, dates: item.dates, year_length: year.length() }
+      salary_share(item.amount, work, period)
     }
   }
+}
+
+fn cost_share(item: Item, period: Period, is_excluded: Bool) -> Share {
+  charged = proration.cost_share(item.amount, item.dates, period.dates)
+  if is_excluded {
+    Share { charged, eligible: 0, treatment: :excluded }
+  } else {
+    Share { charged, eligible: charged, treatment: :in_full }
+  }
+}
+
+// If a sponsor has caps, a day without one is an oversight, and doesn't mean that pay is uncapped.
+fn lacks_cap(policy: Policy, item: Item, period: Period) -> Bool {
+  is_worked = item.dates.days_in(period.dates) > 0
+  is_worked and period.terms.cap is none and not policy.caps.entries.is_empty()
+}
+
+fn salary_share(annual: Amount, work: Work, period: Period) -> Share {
+  paid = proration.salary_share(annual, work, period.dates)
+  if period.terms.cap is some(cap) and annual > cap {
+    // For a salary that's barely above the cap, rounding could make the capped share the larger.
+    charged = min(proration.salary_share(cap, work, period.dates), paid)
+    return Share { charged, eligible: charged, treatment: :capped(cap, paid - charged) }
+  }
+
+  Share { charged: paid, eligible: paid, treatment: :in_full }
 }

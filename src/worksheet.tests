@@ -36,3 +36,45 @@ test "a cost on one day gets that day's rate" {
   year = Year { dates: span("2027-01-01", "2027-12-31"), items: [trip] }
   expect calculate(sample_policy(), [year])[0].totals().overhead == overhead
 }
+
+fn with_caps(caps: [(Str, Amount)]) -> Policy {
+  var policy = sample_policy()
+  for (first, value) in caps {
+    expect policy.caps.add(Dated { first: day(first), last: none, value })
+  }
+
+  policy
+}
+
+fn salary_sheet(policy: Policy, annual: Amount) -> YearSheet {
+  calculate(policy, [calendar_year(2027, [(:salary(20), "Ada", annual)])])[0]
+}
+
+test "a salary is charged at the cap times the effort, and the excess earns nothing" {
+  (annual, charged, excess) = each(
+    (Usd(150_000), Usd(30_000), Usd(0)),
+    (Usd(200_000), Usd(40_000), Usd(0)),
+    (Usd(250_000), Usd(40_000), Usd(10_000)),
+  )
+  sheet = salary_sheet(with_caps([("2027-01-01", 200_000)]), annual)
+  expect sheet.totals().direct == charged
+  expect sheet.totals().eligible == charged
+  expect sheet.over_cap() == excess
+}
+
+test "each part gets its own cap" {
+  sheet = salary_sheet(with_caps([("2027-01-01", 182_500), ("2027-10-01", 400_000)]), 365_000)
+  expect sheet.parts.map(part => part.totals.eligible) == [18_100, 9200, 18_400]
+  expect sheet.over_cap() == 27_300
+}
+
+test "with no caps at all, a salary is charged in full" {
+  expect salary_sheet(sample_policy(), 900_000).totals().eligible == 180_000
+}
+
+test "a salary on a day that the caps leave out is refused, but other costs aren't" {
+  policy = with_caps([("2027-02-01", 200_000)])
+  expect salary_sheet(policy, 1000) fails :no_cap(20_819)
+  year = calendar_year(2027, [(:cost("supplies"), "Kits", 500)])
+  expect calculate(policy, [year])[0].totals().eligible == 500
+}
