@@ -8,4 +8,5 @@ rate 57%   from 2028-07-01                # until a later rate starts
 salary-cap 225,000 from 2027-01-01 to 2027-12-31
 salary-cap 230,000 from 2028-01-01
 
+subaward-threshold 25,000
 exclude equipment tuition

@@ -2,7 +2,8 @@
 import ./days { Span, YearLength }
 import ./money { Amount, Effort }
 
-pub type Kind = cost(category: Text) | salary(effort: Effort)
+// Lines with the same `key` belong to one subaward, whatever years they're in.
+pub type Kind = cost(category: Text) | salary(effort: Effort) | subaward(key: Text)
 
 // One line of the budget. A salary's amount is a full year's pay at full time. Any other amount is
 // spread evenly over the dates.

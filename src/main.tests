@@ -34,6 +34,9 @@ test "a mistake in the input exits with 1, and prints no figures" with scenarios
     expect run_budget("year from 2026-06-30 to 2026-12-31") == refused("no rate covers 2026-06-30")
     expect run_budget("year from 2026-07-01 to 2026-12-31\nsalary Ada 1 5% on 2026-08-01")
       == refused("no salary cap covers 2026-08-01, when a salary is charged")
+    write_file("bare", "fiscal-year-starts 07-01\nrate 50% from 2020-01-01")
+    expect run_command("bare budget")
+      == refused(`there's a subaward, but no "subaward-threshold" line`)
     write_file("more", "cost travel Trip 5")
     expect run_command("terms budget more")
       == refused(`more:1: this has to come after a "year" line in the same file`)

@@ -8,6 +8,7 @@ pub data Policy {
   rates: Schedule<Rate>,
   caps: Schedule<Amount> = Schedule<Amount>(),  // If it's empty, the sponsor has no salary cap.
   excluded: Set<Text> = Set(),                  // These categories earn no overhead.
+  subaward_threshold: Amount? = none,
 }
 
 // What applies on one day.
@@ -16,8 +17,8 @@ pub data Terms { fiscal_year: Int, rate: Rate, cap: Amount? }
 // A run of days with the same terms.
 pub data Period { dates: Span, terms: Terms }
 
-// A day that the policy says nothing about.
-pub type Gap = no_rate(Day) | no_cap(Day)
+// Something that the budget needs, and that the policy says nothing about.
+pub type Gap = no_rate(Day) | no_cap(Day) | no_threshold
 
 pub fn Policy.terms_on(self, day: Day) -> Terms? {
   Terms {

@@ -16,6 +16,7 @@ pub type Reader {
   rates: Schedule<Rate> = Schedule<Rate>(),
   caps: Schedule<Amount> = Schedule<Amount>(),
   excluded: Set<Text> = Set(),
+  subaward_threshold: Amount? = none,
   years: List<Year> = [],
   is_in_year: Bool = false,  // A year ends with its file, so the next file can't add to it.
   all_amounts: Amount = 0,
@@ -38,15 +39,18 @@ fn Reader.read_line(edit self, text: Str) {
   var line = Fields(text)
   if line.is_done() { return }
 
-  wanted = "fiscal-year-starts, rate, salary-cap, exclude, year, salary or cost"
+  wanted = "fiscal-year-starts, rate, salary-cap, "
+    + "subaward-threshold, exclude, year, salary, subaward or cost"
   keyword = line.word(wanted)
   match keyword {
     "fiscal-year-starts" => @read_fiscal_start(edit line)
     "rate" => @read_rate(edit line)
     "salary-cap" => @read_cap(edit line)
+    "subaward-threshold" => @read_threshold(edit line)
     "exclude" => @excluded.extend(categories(edit line))
     "year" => @read_year(edit line)
     "salary" => @read_salary(edit line)
+    "subaward" => @read_subaward(edit line)
     "cost" => @read_cost(edit line)
     else => fail fields.unexpected(wanted, keyword)
   }
@@ -78,10 +82,15 @@ fn Reader.read_cap(edit self, edit line: Fields) {
   }
 }
 
-// A salary that was entered as a plain cost would escape the cap.
+fn Reader.read_threshold(edit self, edit line: Fields) {
+  if @subaward_threshold is not none { fail refuse("the subaward threshold was already given") }
+  @subaward_threshold = line.amount()
+}
+
+// Entered as a plain cost, a salary would escape the cap, and a subaward the threshold.
 fn category(edit line: Fields) -> Text {
   name = fields.key(line.word("a category"))
-  if name is "salary" | "salaries" {
+  if name is "salary" | "salaries" | "subaward" | "subawards" {
     fail refuse("\"{name}\" has its own rules and its own kind of line, so it can't be a category")
   }
 
@@ -115,6 +124,12 @@ fn Reader.read_salary(edit self, edit line: Fields) {
   @add_item(edit line, :salary(effort), name, annual)
 }
 
+fn Reader.read_subaward(edit self, edit line: Fields) {
+  name = line.word("a subaward's name")
+  amount = line.amount()
+  @add_item(edit line, :subaward(fields.key(name)), name, amount)
+}
+
 fn Reader.read_cost(edit self, edit line: Fields) {
   kind = Kind.cost(category(edit line))
   name = line.word("a description")
@@ -143,7 +158,13 @@ pub fn Reader.finish(take self) -> Proposal {
   fiscal_start = @fiscal_start else fail refuse("there's no \"fiscal-year-starts\" line")
   if @years.is_empty() { fail refuse("there's no \"year\" line") }
   Proposal {
-    policy: Policy { fiscal_start, rates: take @rates, caps: take @caps, excluded: take @excluded },
+    policy: Policy {
+      fiscal_start,
+      rates: take @rates,
+      caps: take @caps,
+      excluded: take @excluded,
+      subaward_threshold: @subaward_threshold,
+    },
     years: take @years,
   }
 }

@@ -93,3 +93,16 @@ test "salaries and caps" {
   expect refusal(each("cost Salaries Ada 250,000", "exclude salary"))
     .ends_with("can't be a category")
 }
+
+test "a subaward's name is the same in any case or spacing" {
+  name = each("Lake State", "LAKE  state", " Lake\u{a0}State ")
+  proposal = proposal_of("{opening}\nsubaward \"{name}\" 5")
+  expect proposal.years[0].items[0].kind == :subaward("lake state")
+}
+
+test "there's one threshold, and no way around it" {
+  expect proposal_of("{opening}\nsubaward-threshold 25,000").policy.subaward_threshold == 25_000
+  expect refusal("subaward-threshold 1\nsubaward-threshold 1")
+    == "5: the subaward threshold was already given"
+  expect refusal("cost subaward Lake 90,000").ends_with("can't be a category")
+}

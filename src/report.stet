@@ -18,6 +18,8 @@ pub fn render(policy: Policy, years: [Year], sheets: [YearSheet]) -> Text {
   var sections: List<Text> = [terms(policy)]
   for index, year in years { sections.push(year_section(index + 1, year, sheets[index])) }
   sections.push(summary(years, sheets))
+  subawards = subaward_totals(years, sheets)
+  if not subawards.is_empty() { sections.push(subaward_section(subawards)) }
   if sheets.any(sheet => sheet.over_cap() > 0) { sections.push(over_cap_section(sheets)) }
   sections.push("{rounding_note}\n")
   sections.join("\n")
@@ -34,6 +36,7 @@ fn terms(policy: Policy) -> Text {
   rows: List<Row> = [
     ["  Fiscal year starts", "{time.month_names[start.month - 1]} {start.day}"],
     ["  Salary cap", cap_terms(policy)],
+    ["  Subaward threshold", policy.subaward_threshold.map(amount => dollars(amount)) else "none"],
     ["  Excluded categories", excluded],
   ]
   "TERMS\n\n{unicode.format_table(rows, [])}"
@@ -89,6 +92,7 @@ fn share_rows(year: Year, item: Item, period: Period, share: Share) -> List<Row>
     }
     :cost(category) => [share_row(item, category, spread, share)]
     :salary(effort) => salary_rows(item, prorated(percent(effort), day_count, year.length()), share)
+    :subaward(_) => subaward_rows(item, spread, share)
   }
 }
 
@@ -105,6 +109,17 @@ fn salary_rows(item: Item, worked: Str, share: Share) -> List<Row> {
     ["    before the cap", "{pay} = {paid}"],
     ["    excess, not charged", "{paid} - {dollars(share.charged)} = {dollars(excess)}"],
   ]
+}
+
+fn subaward_rows(item: Item, spread: Str, share: Share) -> List<Row> {
+  :allowance(left) = share.treatment else panic("a subaward's share draws on its allowance")
+  balance: Text = if left == 0 {
+    "already used up"
+  } else {
+    "{dollars(left)} - {dollars(share.eligible)} = {dollars(left - share.eligible)} left"
+  }
+
+  [share_row(item, "subaward", spread, share), ["    allowance", balance]]
 }
 
 fn prorated(amount: Str, day_count: Int, out_of: Int) -> Text {
@@ -151,6 +166,34 @@ fn summary_row(label: Str, dates: Span, totals: Totals) -> Row {
     dollars(totals.overhead),
     dollars(totals.cost()),
   ]
+}
+
+data SubawardTotal { name: Text, charged: Usd = 0, eligible: Usd = 0 }
+
+// Each subaward goes by its first spelling.
+fn subaward_totals(years: [Year], sheets: [YearSheet]) -> List<SubawardTotal> {
+  var totals = Map<Text, SubawardTotal>()
+  for year_index, year in years {
+    for index, item in year.items {
+      :subaward(key) = item.kind else continue
+      edit total = totals.get_or_insert(key, SubawardTotal { name: item.name })
+      for part in sheets[year_index].parts {
+        total.charged += part.shares[index].charged
+        total.eligible += part.shares[index].eligible
+      }
+    }
+  }
+
+  totals.values()
+}
+
+fn subaward_section(totals: [SubawardTotal]) -> Text {
+  var rows: List<Row> = [["Subaward", "Charged", "Eligible"]]
+  for total in totals {
+    rows.push([total.name, dollars(total.charged), dollars(total.eligible)])
+  }
+
+  "SUBAWARDS, over the whole grant\n\n{unicode.format_table(rows, [:left, :right, :right])}"
 }
 
 fn over_cap_section(sheets: [YearSheet]) -> Text {

@@ -1,11 +1,16 @@
 // Works out each year's eligible spending and overhead, and keeps every step for the report.
+import ./allowances { Allowances }
 import ./budget { Item, Year }
 import ./money { Amount, Usd }
 import ./policy { Gap, Period, Policy }
 import ./proration { Work }
 
 // The rule that decided how much of a share is eligible.
-pub type Treatment = in_full | excluded | capped(cap: Amount, excess: Amount)
+pub type Treatment =
+  | in_full
+  | excluded
+  | capped(cap: Amount, excess: Amount)
+  | allowance(left_before: Amount)
 
 // What one item costs in one period.
 pub data Share { charged: Amount, eligible: Amount, treatment: Treatment }
@@ -38,22 +43,28 @@ fn Share.excess(self) -> Usd {
   if @treatment is :capped(_, excess) { excess } else { 0 }
 }
 
-// Returns a sheet for each year.
+// Returns a sheet for each year. The years have to be in date order, since that decides which of a
+// subaward's dollars are its first.
 pub fn calculate(policy: Policy, years: [Year]) -> List<YearSheet> {
-  var sheets = List<YearSheet>()
-  for year in years { sheets.push(calculate_year(policy, year)) }
+  var sheets = List<YearSheet>(), allowances = Allowances()
+  for year in years { sheets.push(calculate_year(policy, year, edit allowances)) }
   sheets
 }
 
-fn calculate_year(policy: Policy, year: Year) -> YearSheet {
+fn calculate_year(policy: Policy, year: Year, edit allowances: Allowances) -> YearSheet {
   var parts = List<Part>()
-  for period in policy.divide(year.dates) { parts.push(calculate_part(policy, year, period)) }
+  for period in policy.divide(year.dates) {
+    parts.push(calculate_part(policy, year, period, edit allowances))
+  }
+
   YearSheet { parts }
 }
 
-fn calculate_part(policy: Policy, year: Year, period: Period) -> Part {
+fn calculate_part(policy: Policy, year: Year, period: Period, edit allowances: Allowances) -> Part {
   var shares = List<Share>()
-  for item in year.items { shares.push(share_of(policy, year, item, period)) }
+  for item in year.items {
+    shares.push(share_of(policy, year, item, period, edit allowances))
+  }
 
   direct = shares.sum(share => Usd(share.charged))
   eligible = shares.sum(share => Usd(share.eligible))
@@ -61,7 +72,13 @@ fn calculate_part(policy: Policy, year: Year, period: Period) -> Part {
   Part { period, shares, totals: Totals { direct, eligible, overhead } }
 }
 
-fn share_of(policy: Policy, year: Year, item: Item, period: Period) -> Share {
+fn share_of(
+  policy: Policy,
+  year: Year,
+  item: Item,
+  period: Period,
+  edit allowances: Allowances,
+) -> Share {
   match item.kind {
     :cost(category) => cost_share(item, period, policy.excluded.has(category))
     :salary(effort) => {
@@ -71,6 +88,13 @@ fn share_of(policy: Policy, year: Year, item: Item, period: Period) -> Share {
 
       work = Work { effort, dates: item.dates, year_length: year.length() }
       salary_share(item.amount, work, period)
+    }
+    :subaward(key) => {
+      threshold = policy.subaward_threshold else fail Gap.no_threshold
+      charged = proration.cost_share(item.amount, item.dates, period.dates)
+      left_before = threshold - allowances.used_by(key)
+      eligible = allowances.spend(key, charged, threshold)
+      Share { charged, eligible, treatment: :allowance(left_before) }
     }
   }
 }

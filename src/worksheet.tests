@@ -78,3 +78,38 @@ test "a salary on a day that the caps leave out is refused, but other costs aren
   year = calendar_year(2027, [(:cost("supplies"), "Kits", 500)])
   expect calculate(policy, [year])[0].totals().eligible == 500
 }
+
+fn with_threshold() -> Policy { Policy { ..sample_policy(), subaward_threshold: 25_000 } }
+
+fn subaward(name: Str, amount: Amount) -> (Kind, Text, Amount) { (:subaward(name), name, amount) }
+
+fn eligible_by_year(years: [Year]) -> List<Usd> {
+  calculate(with_threshold(), years).map(sheet => sheet.totals().eligible)
+}
+
+test "an allowance is used once across the whole grant" {
+  years = [2027, 2028, 2029].map(year => calendar_year(year, [subaward("a", 15_000)]))
+  expect eligible_by_year(years) == [15_000, 10_000, 0]
+}
+
+test "each subaward has its own allowance, which its lines share" {
+  first = calendar_year(2027, [subaward("a", 20_000), subaward("b", 1000), subaward("a", 20_000)])
+  second = calendar_year(2028, [subaward("a", 5), subaward("b", 90_000)])
+  expect eligible_by_year([first, second]) == [26_000, 24_000]
+}
+
+test "the allowance goes to the earliest dollars, at their rate" {
+  expect part_totals(with_threshold(), [calendar_year(2027, [subaward("a", 36_500)])]) == [
+    Totals { direct: 18_100, eligible: 18_100, overhead: 9050 },
+    Totals { direct: 18_400, eligible: 6900, overhead: 4140 },
+  ]
+}
+
+test "the earliest dollars come first even if they're listed last" {
+  items = ["2027-12-01", "2027-02-01"].map(date => {
+    Item { kind: :subaward("a"), name: "a", amount: 25_000, dates: span(date, date) }
+  })
+
+  year = Year { dates: span("2027-01-01", "2027-12-31"), items }
+  expect part_totals(with_threshold(), [year]).map(totals => totals.eligible) == [25_000, 0]
+}
