@@ -10,3 +10,4 @@ salary-cap 230,000 from 2028-01-01
 
 subaward-threshold 25,000
 exclude equipment tuition
+eligible supplies travel publication      # optional: it catches misspelled categories

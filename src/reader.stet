@@ -16,6 +16,7 @@ pub type Reader {
   rates: Schedule<Rate> = Schedule<Rate>(),
   caps: Schedule<Amount> = Schedule<Amount>(),
   excluded: Set<Text> = Set(),
+  eligible: Set<Text> = Set(),
   subaward_threshold: Amount? = none,
   years: List<Year> = [],
   is_in_year: Bool = false,  // A year ends with its file, so the next file can't add to it.
@@ -40,7 +41,7 @@ fn Reader.read_line(edit self, text: Str) {
   if line.is_done() { return }
 
   wanted = "fiscal-year-starts, rate, salary-cap, "
-    + "subaward-threshold, exclude, year, salary, subaward or cost"
+    + "subaward-threshold, exclude, eligible, year, salary, subaward or cost"
   keyword = line.word(wanted)
   match keyword {
     "fiscal-year-starts" => @read_fiscal_start(edit line)
@@ -48,6 +49,7 @@ fn Reader.read_line(edit self, text: Str) {
     "salary-cap" => @read_cap(edit line)
     "subaward-threshold" => @read_threshold(edit line)
     "exclude" => @excluded.extend(categories(edit line))
+    "eligible" => @eligible.extend(categories(edit line))
     "year" => @read_year(edit line)
     "salary" => @read_salary(edit line)
     "subaward" => @read_subaward(edit line)
@@ -90,6 +92,10 @@ fn Reader.read_threshold(edit self, edit line: Fields) {
 // Entered as a plain cost, a salary would escape the cap, and a subaward the threshold.
 fn category(edit line: Fields) -> Text {
   name = fields.key(line.word("a category"))
+  if name.has(',') {
+    fail refuse("separate categories with spaces, and not with commas")
+  }
+
   if name is "salary" | "salaries" | "subaward" | "subawards" {
     fail refuse("\"{name}\" has its own rules and its own kind of line, so it can't be a category")
   }
@@ -154,9 +160,29 @@ fn Reader.add_item(edit self, edit line: Fields, take kind: Kind, take name: Tex
   year.items.push(Item { kind, name, amount, dates })
 }
 
+// A misspelling of an excluded category would earn overhead. Once the eligible categories are
+// listed too, it can be told from a real one.
+fn Reader.check_categories(self) {
+  for name in @eligible {
+    if @excluded.has(name) { fail refuse("\"{name}\" is both eligible and excluded") }
+  }
+
+  if @eligible.is_empty() { return }
+  for index, year in @years {
+    for item in year.items {
+      if item.kind is :cost(name) and not @eligible.has(name) and not @excluded.has(name) {
+        fail refuse(
+          "year {index + 1} has the category \"{name}\", which is neither eligible nor excluded"
+        )
+      }
+    }
+  }
+}
+
 pub fn Reader.finish(take self) -> Proposal {
   fiscal_start = @fiscal_start else fail refuse("there's no \"fiscal-year-starts\" line")
   if @years.is_empty() { fail refuse("there's no \"year\" line") }
+  @check_categories()
   Proposal {
     policy: Policy {
       fiscal_start,

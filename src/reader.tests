@@ -106,3 +106,16 @@ test "there's one threshold, and no way around it" {
     == "5: the subaward threshold was already given"
   expect refusal("cost subaward Lake 90,000").ends_with("can't be a category")
 }
+
+test "listing the eligible categories catches a misspelled one" {
+  lists = "exclude equipment\neligible travel"
+  expect refusal("cost Equipment Laser 5\ncost travel Trip 5\n{lists}") == "accepted"
+  expect refusal("cost equipmnet Laser 5\n{lists}")
+    == `year 1 has the category "equipmnet", which is neither eligible nor excluded`
+  expect refusal("{lists} equipment") == `"equipment" is both eligible and excluded`
+}
+
+test "a comma can't slip into an excluded category" {
+  expect refusal(each("exclude equipment, tuition", "exclude equipment,tuition"))
+    == "4: separate categories with spaces, and not with commas"
+}
