@@ -21,6 +21,13 @@ pub data Period { dates: Span, terms: Terms }
 pub type Gap = no_rate(Day) | no_cap(Day) | no_threshold
 
 pub fn Policy.terms_on(self, day: Day) -> Terms? {
+  claim (result is none) == (@rates.on(day) is none)
+  claim if result is some(terms) {
+    @rates.on(day) == terms.rate
+      and @caps.on(day) == terms.cap
+      and @fiscal_start.fiscal_year(day) == terms.fiscal_year
+  }
+
   Terms {
     fiscal_year: @fiscal_start.fiscal_year(day),
     rate: try @rates.on(day),
@@ -28,10 +35,31 @@ pub fn Policy.terms_on(self, day: Day) -> Terms? {
   }
 }
 
+// Whether the periods run from the year's first day to its last, with no gap and no overlap.
+pub spec fn tiles(periods: [Period], year: Span) -> Bool {
+  periods.size > 0
+    and periods[0].dates.first == year.first
+    and periods[periods.size - 1].dates.last == year.last
+    and every at in 1..periods.size { periods[at].dates.first == periods[at - 1].dates.last + 1 }
+}
+
+pub spec fn Policy.governs(self, period: Period) -> Bool {
+  every day in period.dates.first..=period.dates.last { @terms_on(day) == period.terms }
+}
+
 // Divides the year wherever its terms change.
 pub fn Policy.divide(self, year: Span) -> List<Period> {
+  claim fails == any day in year.first..=year.last { @terms_on(day) is none }
+  claim if succeeds {
+    tiles(result, year) and every period in result { @governs(period) }
+  }
+
   var periods = List<Period>(), first = year.first
   for day in year.first..=year.last {
+    invariant year.first <= first <= day
+    invariant every period in periods { @governs(period) }
+    invariant every earlier in first..day { @terms_on(earlier) == @terms_on(day) }
+
     terms = @terms_on(day) else fail Gap.no_rate(day)
     if day == year.last or @terms_on(day + 1) != terms {
       periods.push(Period { dates: Span { first, last: day }, terms })

@@ -6,6 +6,9 @@ pub data Dated<T> { first: Day, last: Day?, value: T }
 
 // The entries may be in any order.
 pub type Schedule<T> { pub readonly entries: List<Dated<T>> = [] }
+  claim every i in 0..@entries.size {
+    every j in 0..@entries.size { i == j or not starts_during(@entries[i], @entries[j]) }
+  }
 
 pub fn Schedule.new() -> Schedule<T> { Schedule {} }
 
@@ -23,10 +26,32 @@ fn starts_during<T>(entry: Dated<T>, other: Dated<T>) -> Bool {
   other.first <= entry.first <= (other.last else other.first)
 }
 
+pub spec fn Schedule.is_in_force(self, entry: Dated<T>, day: Int) -> Bool {
+  entry.first <= day
+    and if entry.last is some(last) {
+      day <= last
+    } else {
+      every other in @entries { not (entry.first < other.first <= day) }
+    }
+}
+
 // The value that started most recently, unless it has ended.
-pub fn Schedule.on<T: Plain>(self, day: Day) -> T? {
+pub fn Schedule.on<T: Plain + Equal>(self, day: Day) -> T? {
+  claim every entry in @entries {
+    if @is_in_force(entry, day) { result == entry.value }
+  }
+
+  claim if result is not none {
+    any entry in @entries { @is_in_force(entry, day) }
+  }
+
   var latest: Dated<T>? = none
-  for entry in @entries {
+  for at, entry in @entries {
+    invariant if latest is some(found) { found.first <= day and @entries[..at].has(found) }
+    invariant every seen in @entries[..at] {
+      seen.first > day or (latest is some(found) and seen.first <= found.first)
+    }
+
     is_superseded = latest is some(found) and entry.first <= found.first
     if entry.first <= day and not is_superseded { latest = entry }
   }
