@@ -10,6 +10,11 @@ pub fn Allowances.used_by(self, subaward: Str) -> Amount { @used.get(subaward) e
 // Returns how much of the next `amount` of a subaward is eligible. Call it in date order.
 pub fn Allowances.spend(edit self, subaward: Str, amount: Amount, threshold: Amount) -> Amount {
   require @used_by(subaward) <= threshold
+  claim result == min(amount, threshold - (old self).used_by(subaward))
+  claim @used_by(subaward) == (old self).used_by(subaward) + result
+  claim every other: Text {
+    other == subaward or @used_by(other) == (old self).used_by(other)
+  }
 
   used = @used_by(subaward)
   eligible = min(amount, threshold - used)

@@ -112,7 +112,7 @@ fn salary_rows(item: Item, worked: Str, share: Share) -> List<Row> {
 }
 
 fn subaward_rows(item: Item, spread: Str, share: Share) -> List<Row> {
-  :allowance(left) = share.treatment else panic("a subaward's share draws on its allowance")
+  :allowance(_, left) = share.treatment else panic("a subaward's share draws on its allowance")
   balance: Text = if left == 0 {
     "already used up"
   } else {

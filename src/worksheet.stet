@@ -1,8 +1,10 @@
 // Works out each year's eligible spending and overhead, and keeps every step for the report.
+part rules
+
 import ./allowances { Allowances }
 import ./budget { Item, Year }
 import ./money { Amount, Usd }
-import ./policy { Gap, Period, Policy }
+import ./policy { Gap, Period, Policy, tiles }
 import ./proration { Work }
 
 // The rule that decided how much of a share is eligible.
@@ -10,7 +12,7 @@ pub type Treatment =
   | in_full
   | excluded
   | capped(cap: Amount, excess: Amount)
-  | allowance(left_before: Amount)
+  | allowance(key: Text, left_before: Amount)
 
 // What one item costs in one period.
 pub data Share { charged: Amount, eligible: Amount, treatment: Treatment }
@@ -46,14 +48,24 @@ fn Share.excess(self) -> Usd {
 // Returns a sheet for each year. The years have to be in date order, since that decides which of a
 // subaward's dollars are its first.
 pub fn calculate(policy: Policy, years: [Year]) -> List<YearSheet> {
+  claim if succeeds { result.size == years.size }
+  claim if succeeds {
+    every at in 0..years.size { is_right_year(policy, years[at], result[at]) }
+  }
+
   var sheets = List<YearSheet>(), allowances = Allowances()
   for year in years { sheets.push(calculate_year(policy, year, edit allowances)) }
   sheets
 }
 
 fn calculate_year(policy: Policy, year: Year, edit allowances: Allowances) -> YearSheet {
+  claim if succeeds { is_right_year(policy, year, result) }
+
+  periods = policy.divide(year.dates)
   var parts = List<Part>()
-  for period in policy.divide(year.dates) {
+  for at, period in periods {
+    invariant parts.size == at and every done in 0..at { parts[done].period == periods[done] }
+
     parts.push(calculate_part(policy, year, period, edit allowances))
   }
 
@@ -61,6 +73,10 @@ fn calculate_year(policy: Policy, year: Year, edit allowances: Allowances) -> Ye
 }
 
 fn calculate_part(policy: Policy, year: Year, period: Period, edit allowances: Allowances) -> Part {
+  claim if succeeds {
+    result.period == period and is_right_part(policy, year, result)
+  }
+
   var shares = List<Share>()
   for item in year.items {
     shares.push(share_of(policy, year, item, period, edit allowances))
@@ -79,6 +95,8 @@ fn share_of(
   period: Period,
   edit allowances: Allowances,
 ) -> Share {
+  claim if succeeds { is_right_share(policy, year, item, period, result) }
+
   match item.kind {
     :cost(category) => cost_share(item, period, policy.excluded.has(category))
     :salary(effort) => {
@@ -94,7 +112,7 @@ fn share_of(
       charged = proration.cost_share(item.amount, item.dates, period.dates)
       left_before = threshold - allowances.used_by(key)
       eligible = allowances.spend(key, charged, threshold)
-      Share { charged, eligible, treatment: :allowance(left_before) }
+      Share { charged, eligible, treatment: :allowance(key, left_before) }
     }
   }
 }

@@ -1,0 +1,69 @@
+// What a worksheet has to satisfy. These are only used in claims, and never run.
+part of worksheet
+
+spec fn is_right_year(policy: Policy, year: Year, sheet: YearSheet) -> Bool {
+  tiles(sheet.parts.map(part => part.period), year.dates) and every part in sheet.parts {
+    policy.governs(part.period) and is_right_part(policy, year, part)
+  }
+}
+
+spec fn is_right_part(policy: Policy, year: Year, part: Part) -> Bool {
+  totals = part.totals
+  part.shares.size == year.items.size
+    and (every at in 0..year.items.size {
+      is_right_share(policy, year, year.items[at], part.period, part.shares[at])
+    })
+    and totals.direct.units == part.shares.sum(share => share.charged.units)
+    and totals.eligible.units == part.shares.sum(share => share.eligible.units)
+    and money.is_nearest(
+      totals.overhead.units,
+      totals.eligible.units * part.period.terms.rate.units,
+      1_000_000,
+    )
+}
+
+spec fn is_right_share(
+  policy: Policy,
+  year: Year,
+  item: Item,
+  period: Period,
+  share: Share,
+) -> Bool {
+  day_count = item.dates.days_in(period.dates)
+  is_spread_evenly = proration.is_within_a_cent(
+    share.charged.units,
+    item.amount.units * day_count,
+    item.dates.days(),
+  )
+  match item.kind {
+    :cost(category) => {
+      is_spread_evenly
+        and if policy.excluded.has(category) {
+          share.eligible == 0
+        } else {
+          share.eligible == share.charged
+        }
+    }
+    :salary(effort) => {
+      allowed = if period.terms.cap is some(cap) {
+        min(item.amount.units, cap.units)
+      } else {
+        item.amount.units
+      }
+
+      share.eligible == share.charged
+        and proration.is_within_a_cent(
+          share.charged.units,
+          allowed * effort.units * day_count,
+          1_000_000 * year.length(),
+        )
+        and (day_count == 0 or period.terms.cap is not none or policy.caps.entries.is_empty())
+    }
+    :subaward(key) => {
+      is_spread_evenly
+        and share.eligible <= share.charged
+        and share.treatment is :allowance(drawn_on, _)
+        and drawn_on == key
+    }
+  }
+}
