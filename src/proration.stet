@@ -17,7 +17,7 @@ pub fn cost_share(amount: Amount, dates: Span, period: Span) -> Amount {
   spent_through(amount, dates, period.last) - spent_through(amount, dates, period.first - 1)
 }
 
-fn spent_through(amount: Amount, dates: Span, day: Int) -> Amount {
+pub fn spent_through(amount: Amount, dates: Span, day: Int) -> Amount {
   claim is_nearest(result.units, amount.units * dates.days_through(day), dates.days())
 
   amount.mul_div(dates.days_through(day), dates.days(), :half_up)
@@ -39,7 +39,7 @@ pub fn salary_share(annual: Amount, work: Work, period: Span) -> Amount {
   earned_through(annual, work, period.last) - earned_through(annual, work, period.first - 1)
 }
 
-fn earned_through(annual: Amount, work: Work, day: Int) -> Amount {
+pub fn earned_through(annual: Amount, work: Work, day: Int) -> Amount {
   claim is_nearest(
     result.units,
     annual.units * work.effort.units * work.dates.days_through(day),

@@ -38,6 +38,7 @@ spec fn is_right_share(
   match item.kind {
     :cost(category) => {
       is_spread_evenly
+        and share.excess() == 0
         and if policy.excluded.has(category) {
           share.eligible == 0
         } else {
@@ -66,4 +67,47 @@ spec fn is_right_share(
         and drawn_on == key
     }
   }
+}
+
+// Over the year's parts, each item comes to exactly what the budget says. For a salary, that's the
+// pay for the person's time, to the nearest cent, counting both what's charged and any excess.
+spec fn adds_back_up(year: Year, sheet: YearSheet) -> Bool {
+  every index in 0..year.items.size {
+    is_whole_amount(year, year.items[index], sheet.parts.sum(part => paid_in(part, index)))
+  }
+}
+
+spec fn is_whole_amount(year: Year, item: Item, cents: Int) -> Bool {
+  if item.kind is :salary(effort) {
+    money.is_nearest(
+      cents,
+      item.amount.units * effort.units * item.dates.days(),
+      1_000_000 * year.length(),
+    )
+  } else {
+    cents == item.amount.units
+  }
+}
+
+spec fn Share.paid(self) -> Int { @charged.units + @excess().units }
+
+spec fn paid_in(part: Part, index: Int) -> Int {
+  if part.shares.get(index) is some(share) { share.paid() } else { 0 }
+}
+
+// The running total that makes the parts add up. Only the proof needs these two.
+spec fn paid_through(year: Year, item: Item, day: Int) -> Int {
+  if item.kind is :salary(effort) {
+    proration.earned_through(
+      item.amount,
+      Work { effort, dates: item.dates, year_length: year.length() },
+      day,
+    ).units
+  } else {
+    proration.spent_through(item.amount, item.dates, day).units
+  }
+}
+
+spec fn paid_during(year: Year, item: Item, dates: Span) -> Int {
+  paid_through(year, item, dates.last) - paid_through(year, item, dates.first - 1)
 }

@@ -3,6 +3,7 @@ part rules
 
 import ./allowances { Allowances }
 import ./budget { Item, Year }
+import ./days { Span }
 import ./money { Amount, Usd }
 import ./policy { Gap, Period, Policy, tiles }
 import ./proration { Work }
@@ -53,6 +54,10 @@ pub fn calculate(policy: Policy, years: [Year]) -> List<YearSheet> {
     every at in 0..years.size { is_right_year(policy, years[at], result[at]) }
   }
 
+  claim if succeeds {
+    every at in 0..years.size { adds_back_up(years[at], result[at]) }
+  }
+
   var sheets = List<YearSheet>(), allowances = Allowances()
   for year in years { sheets.push(calculate_year(policy, year, edit allowances)) }
   sheets
@@ -60,11 +65,20 @@ pub fn calculate(policy: Policy, years: [Year]) -> List<YearSheet> {
 
 fn calculate_year(policy: Policy, year: Year, edit allowances: Allowances) -> YearSheet {
   claim if succeeds { is_right_year(policy, year, result) }
+  claim if succeeds { adds_back_up(year, result) }
 
   periods = policy.divide(year.dates)
   var parts = List<Part>()
   for at, period in periods {
     invariant parts.size == at and every done in 0..at { parts[done].period == periods[done] }
+    invariant every index in 0..year.items.size {
+      parts.sum(part => paid_in(part, index))
+        == if at == 0 {
+          0
+        } else {
+          paid_through(year, year.items[index], periods[at - 1].dates.last)
+        }
+    }
 
     parts.push(calculate_part(policy, year, period, edit allowances))
   }
@@ -75,6 +89,12 @@ fn calculate_year(policy: Policy, year: Year, edit allowances: Allowances) -> Ye
 fn calculate_part(policy: Policy, year: Year, period: Period, edit allowances: Allowances) -> Part {
   claim if succeeds {
     result.period == period and is_right_part(policy, year, result)
+  }
+
+  claim if succeeds {
+    every index in 0..year.items.size {
+      paid_in(result, index) == paid_during(year, year.items[index], period.dates)
+    }
   }
 
   var shares = List<Share>()
@@ -96,6 +116,7 @@ fn share_of(
   edit allowances: Allowances,
 ) -> Share {
   claim if succeeds { is_right_share(policy, year, item, period, result) }
+  claim if succeeds { result.paid() == paid_during(year, item, period.dates) }
 
   match item.kind {
     :cost(category) => cost_share(item, period, policy.excluded.has(category))
