@@ -38,7 +38,7 @@ spec fn is_right_share(
   match item.kind {
     :cost(category) => {
       is_spread_evenly
-        and share.excess() == 0
+        and share.treatment is :in_full | :excluded
         and if policy.excluded.has(category) {
           share.eligible == 0
         } else {
@@ -53,6 +53,7 @@ spec fn is_right_share(
       }
 
       share.eligible == share.charged
+        and share.treatment is :in_full | :capped(_, _)
         and proration.is_within_a_cent(
           share.charged.units,
           allowed * effort.units * day_count,
@@ -95,7 +96,7 @@ spec fn paid_in(part: Part, index: Int) -> Int {
   if part.shares.get(index) is some(share) { share.paid() } else { 0 }
 }
 
-// The running total that makes the parts add up. Only the proof needs these two.
+// The running total that makes the parts add up. Only the proof needs these three.
 spec fn paid_through(year: Year, item: Item, day: Int) -> Int {
   if item.kind is :salary(effort) {
     proration.earned_through(
@@ -110,4 +111,78 @@ spec fn paid_through(year: Year, item: Item, day: Int) -> Int {
 
 spec fn paid_during(year: Year, item: Item, dates: Span) -> Int {
   paid_through(year, item, dates.last) - paid_through(year, item, dates.first - 1)
+}
+
+spec fn is_paid_through(year: Year, parts: [Part], day: Int) -> Bool {
+  every index, item in year.items {
+    parts.sum(part => paid_in(part, index)) == paid_through(year, item, day)
+  }
+}
+
+// Whether `eligible` is the first dollars of `charged`, when `used` of the allowance is gone.
+spec fn is_first_dollars(policy: Policy, used: Int, charged: Int, eligible: Int) -> Bool {
+  charged >= 0 and eligible == min(charged, max(threshold_of(policy) - used, 0))
+}
+
+spec fn threshold_of(policy: Policy) -> Int {
+  if policy.subaward_threshold is some(threshold) { threshold.units } else { 0 }
+}
+
+// These add up one subaward's cents.
+spec fn Share.charged_to(self, key: Text) -> Int {
+  if @treatment is :allowance(drawn_on, _) and drawn_on == key { @charged.units } else { 0 }
+}
+
+spec fn Share.eligible_of(self, key: Text) -> Int {
+  if @treatment is :allowance(drawn_on, _) and drawn_on == key { @eligible.units } else { 0 }
+}
+
+spec fn Part.charged_to(self, key: Text) -> Int { @shares.sum(share => share.charged_to(key)) }
+spec fn Part.eligible_of(self, key: Text) -> Int { @shares.sum(share => share.eligible_of(key)) }
+spec fn YearSheet.charged_to(self, key: Text) -> Int { @parts.sum(part => part.charged_to(key)) }
+spec fn YearSheet.eligible_of(self, key: Text) -> Int { @parts.sum(part => part.eligible_of(key)) }
+
+// For the grant's opening years.
+spec fn counts_first_dollars(policy: Policy, sheets: [YearSheet]) -> Bool {
+  every key: Text {
+    is_first_dollars(
+      policy,
+      0,
+      sheets.sum(sheet => sheet.charged_to(key)),
+      sheets.sum(sheet => sheet.eligible_of(key)),
+    )
+  }
+}
+
+// For a year's opening parts, given the allowances at the start of that year.
+spec fn parts_count_first_dollars(policy: Policy, before: Allowances, parts: [Part]) -> Bool {
+  every key: Text {
+    is_first_dollars(
+      policy,
+      before.used_by(key).units,
+      parts.sum(part => part.charged_to(key)),
+      parts.sum(part => part.eligible_of(key)),
+    )
+  }
+}
+
+// These two say that the allowances went from `before` to `after` by giving out first dollars.
+spec fn parts_draw(policy: Policy, before: Allowances, after: Allowances, parts: [Part]) -> Bool {
+  parts_count_first_dollars(policy, before, parts) and every key: Text {
+    after.used_by(key).units == before.used_by(key).units + parts.sum(part => part.eligible_of(key))
+  }
+}
+
+spec fn shares_draw(
+  policy: Policy,
+  before: Allowances,
+  after: Allowances,
+  shares: [Share],
+) -> Bool {
+  every key: Text {
+    used = before.used_by(key).units
+    eligible = shares.sum(share => share.eligible_of(key))
+    after.used_by(key).units == used + eligible
+      and is_first_dollars(policy, used, shares.sum(share => share.charged_to(key)), eligible)
+  }
 }

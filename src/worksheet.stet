@@ -58,26 +58,55 @@ pub fn calculate(policy: Policy, years: [Year]) -> List<YearSheet> {
     every at in 0..years.size { adds_back_up(years[at], result[at]) }
   }
 
+  // By the end of each year, just the first dollars of a subaward have earned overhead.
+  claim if succeeds {
+    every count in 0..=result.size { counts_first_dollars(policy, result[..count]) }
+  }
+
+  // However many years it runs for, no subaward earns overhead on more than the threshold.
+  claim if succeeds {
+    every key: Text {
+      result.sum(sheet => sheet.eligible_of(key)) <= threshold_of(policy)
+    }
+  }
+
   var sheets = List<YearSheet>(), allowances = Allowances()
-  for year in years { sheets.push(calculate_year(policy, year, edit allowances)) }
+  for year in years {
+    invariant every key: Text {
+      allowances.used_by(key).units == sheets.sum(sheet => sheet.eligible_of(key))
+    }
+
+    invariant counts_first_dollars(policy, sheets)
+    invariant every count in 0..=sheets.size { counts_first_dollars(policy, sheets[..count]) }
+
+    sheets.push(calculate_year(policy, year, edit allowances))
+  }
+
   sheets
 }
 
 fn calculate_year(policy: Policy, year: Year, edit allowances: Allowances) -> YearSheet {
-  claim if succeeds { is_right_year(policy, year, result) }
-  claim if succeeds { adds_back_up(year, result) }
+  claim if succeeds {
+    is_right_year(policy, year, result) and adds_back_up(year, result)
+  }
+
+  claim if succeeds { parts_draw(policy, old allowances, allowances, result.parts) }
+
+  // Within the year too, an allowance goes to the earliest parts, and so gets their rates.
+  claim if succeeds {
+    every count in 0..=result.parts.size {
+      parts_count_first_dollars(policy, old allowances, result.parts[..count])
+    }
+  }
 
   periods = policy.divide(year.dates)
   var parts = List<Part>()
   for at, period in periods {
     invariant parts.size == at and every done in 0..at { parts[done].period == periods[done] }
-    invariant every index in 0..year.items.size {
-      parts.sum(part => paid_in(part, index))
-        == if at == 0 {
-          0
-        } else {
-          paid_through(year, year.items[index], periods[at - 1].dates.last)
-        }
+    invariant at == 0 or is_paid_through(year, parts, periods[at - 1].dates.last)
+    invariant parts_draw(policy, old allowances, allowances, parts)
+    invariant every count in 0..=parts.size {
+      parts_count_first_dollars(policy, old allowances, parts[..count])
     }
 
     parts.push(calculate_part(policy, year, period, edit allowances))
@@ -92,13 +121,19 @@ fn calculate_part(policy: Policy, year: Year, period: Period, edit allowances: A
   }
 
   claim if succeeds {
-    every index in 0..year.items.size {
-      paid_in(result, index) == paid_during(year, year.items[index], period.dates)
+    shares_draw(policy, old allowances, allowances, result.shares)
+  }
+
+  claim if succeeds {
+    every index, item in year.items {
+      paid_in(result, index) == paid_during(year, item, period.dates)
     }
   }
 
   var shares = List<Share>()
   for item in year.items {
+    invariant shares_draw(policy, old allowances, allowances, shares)
+
     shares.push(share_of(policy, year, item, period, edit allowances))
   }
 
@@ -117,6 +152,7 @@ fn share_of(
 ) -> Share {
   claim if succeeds { is_right_share(policy, year, item, period, result) }
   claim if succeeds { result.paid() == paid_during(year, item, period.dates) }
+  claim if succeeds { shares_draw(policy, old allowances, allowances, [result]) }
 
   match item.kind {
     :cost(category) => cost_share(item, period, policy.excluded.has(category))
