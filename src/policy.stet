@@ -54,6 +54,10 @@ pub fn Policy.divide(self, year: Span) -> List<Period> {
     tiles(result, year) and every period in result { @governs(period) }
   }
 
+  claim if succeeds {
+    every period in result { year.covers(period.dates) }
+  }
+
   var periods = List<Period>(), first = year.first
   for day in year.first..=year.last {
     invariant year.first <= first <= day

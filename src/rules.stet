@@ -186,3 +186,20 @@ spec fn shares_draw(
       and is_first_dollars(policy, used, shares.sum(share => share.charged_to(key)), eligible)
   }
 }
+
+// Whether the policy has a rate for every day, a cap for every day if it has caps at all, and a
+// threshold if the year has a subaward.
+spec fn is_covered(policy: Policy, year: Year) -> Bool {
+  (every day in year.dates.first..=year.dates.last {
+    policy.rates.on(day) is not none
+      and (policy.caps.entries.is_empty() or policy.caps.on(day) is not none)
+  })
+    and every item in year.items {
+      item.kind is not :subaward(_) or policy.subaward_threshold is not none
+    }
+}
+
+spec fn can_price(policy: Policy, item: Item, period: Period) -> Bool {
+  (period.terms.cap is not none or policy.caps.entries.is_empty())
+    and (item.kind is not :subaward(_) or policy.subaward_threshold is not none)
+}

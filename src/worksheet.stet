@@ -35,7 +35,13 @@ pub fn add_up(all: [Totals]) -> Totals {
   }
 }
 
-pub fn YearSheet.totals(self) -> Totals { add_up(@parts.map(part => part.totals)) }
+pub fn YearSheet.totals(self) -> Totals {
+  claim result.direct.units == @parts.sum(part => part.totals.direct.units)
+  claim result.eligible.units == @parts.sum(part => part.totals.eligible.units)
+  claim result.overhead.units == @parts.sum(part => part.totals.overhead.units)
+
+  add_up(@parts.map(part => part.totals))
+}
 
 // The salary above the cap, which is in none of the totals.
 pub fn YearSheet.over_cap(self) -> Usd {
@@ -49,6 +55,8 @@ fn Share.excess(self) -> Usd {
 // Returns a sheet for each year. The years have to be in date order, since that decides which of a
 // subaward's dollars are its first.
 pub fn calculate(policy: Policy, years: [Year]) -> List<YearSheet> {
+  require every at in 1..years.size { years[at - 1].dates.last < years[at].dates.first }
+  claim if (every year in years { is_covered(policy, year) }) { succeeds }
   claim if succeeds { result.size == years.size }
   claim if succeeds {
     every at in 0..years.size { is_right_year(policy, years[at], result[at]) }
@@ -86,6 +94,7 @@ pub fn calculate(policy: Policy, years: [Year]) -> List<YearSheet> {
 }
 
 fn calculate_year(policy: Policy, year: Year, edit allowances: Allowances) -> YearSheet {
+  claim if is_covered(policy, year) { succeeds }
   claim if succeeds {
     is_right_year(policy, year, result) and adds_back_up(year, result)
   }
@@ -109,6 +118,8 @@ fn calculate_year(policy: Policy, year: Year, edit allowances: Allowances) -> Ye
       parts_count_first_dollars(policy, old allowances, parts[..count])
     }
 
+    prove policy.terms_on(period.dates.first) == period.terms
+    prove year.dates.covers(period.dates)
     parts.push(calculate_part(policy, year, period, edit allowances))
   }
 
@@ -116,6 +127,7 @@ fn calculate_year(policy: Policy, year: Year, edit allowances: Allowances) -> Ye
 }
 
 fn calculate_part(policy: Policy, year: Year, period: Period, edit allowances: Allowances) -> Part {
+  claim if year.items.all(item => can_price(policy, item, period)) { succeeds }
   claim if succeeds {
     result.period == period and is_right_part(policy, year, result)
   }
@@ -150,6 +162,7 @@ fn share_of(
   period: Period,
   edit allowances: Allowances,
 ) -> Share {
+  claim if can_price(policy, item, period) { succeeds }
   claim if succeeds { is_right_share(policy, year, item, period, result) }
   claim if succeeds { result.paid() == paid_during(year, item, period.dates) }
   claim if succeeds { shares_draw(policy, old allowances, allowances, [result]) }
