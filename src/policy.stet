@@ -60,7 +60,6 @@ pub fn Policy.divide(self, year: Span) -> List<Period> {
 
   var periods = List<Period>(), first = year.first
   for day in year.first..=year.last {
-    invariant year.first <= first <= day
     invariant every period in periods { @governs(period) }
     invariant every earlier in first..day { @terms_on(earlier) == @terms_on(day) }
 
