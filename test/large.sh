@@ -1,0 +1,36 @@
+#!/bin/sh
+# Runs a very long budget, and the largest amount at the highest rate, through the built program.
+set -eu
+
+# Checks the totals in the last row of a report's summary.
+expect_totals() {
+  found=$(grep '^All .* to ' "$1" | tr -s ' ' | cut -d ' ' -f 5-)
+  [ "$found" = "$2" ] || { echo "$1: expected $2, but got $found"; exit 1; }
+}
+
+# 100 years of 2,000 lines. A year has 500 x (20,000 + 365 + 1,000 + 500) of direct costs, and each
+# of the 500 subawards reaches its threshold halfway through the grant. The rate is 100%, so that
+# the overhead needs no rounding.
+awk 'BEGIN {
+  print "fiscal-year-starts 07-01\nrate 100% from 2000-01-01\nsalary-cap 200,000 from 2000-01-01"
+  print "exclude equipment\nsubaward-threshold 25,000"
+  for (year = 2000; year < 2100; year++) {
+    print "year from " year "-01-01 to " year "-12-31"
+    for (n = 0; n < 500; n++) {
+      print "salary Person" n " 300,000 10%\ncost supplies Kit" n " 365"
+      print "cost equipment Tool" n " 1,000\nsubaward Partner" n " 500"
+    }
+  }
+}' > long
+"$PROGRAM" long > long.out
+expect_totals long.out '1,093,250,000.00 1,030,750,000.00 1,030,750,000.00 2,124,000,000.00'
+
+cat > rich <<'END'
+fiscal-year-starts 07-01
+rate 1000% from 0000-01-01
+year from 9999-01-01 to 9999-12-31
+salary Ada 1,000,000,000,000,000 100%
+END
+"$PROGRAM" rich > rich.out
+most=1,000,000,000,000,000.00
+expect_totals rich.out "$most $most 10,000,000,000,000,000.00 11,000,000,000,000,000.00"
