@@ -11,8 +11,10 @@ import ./worksheet
 
 // Works out the overhead on a multiyear grant budget, and shows the arithmetic.
 data Options {
-  files: List<cli.File>,  // the terms and the budget, in one file or several
-} where files.size > 0, "name at least one FILE"
+  files: Files,  // the terms and the budget, in one file or several
+}
+
+type Files = List<cli.File> where it.size > 0
 
 Options is cli.Cli { files as "FILE" }
 
