@@ -19,3 +19,21 @@
 5. An excluded cost never earns overhead.
 6. The overhead of a part is its eligible spending times its rate, to the nearest cent.
 7. A line that can't be understood is refused. It's never skipped or guessed at.
+
+## Other rules
+- A fiscal year is named for the calendar year in which it ends, and can't start on February 29.
+- There may be gaps between budget years, but no overlaps. A year's lines have to be in its file.
+- When a rate or a cap with an end date runs out, an earlier one with no end date doesn't come back.
+- Each salary line is capped by itself. One person's lines aren't checked to add up to at most 100%.
+- A person is never charged at more than they're paid. If rounding would do that, for a salary that's
+  barely above the cap, that part is a cent lower.
+- Fringe benefits have no rule of their own, and aren't capped. They're entered as a cost.
+- "salary", "subaward" and their plurals can't be categories, since a cost would skip their rules.
+  Nor can a category have a comma.
+- Two separate subawards to one institution need different names, or they share an allowance.
+- If several lines of one subaward fall in the same part, they use its allowance in the order listed.
+- An amount may have a `$` and commas between its thousands, and can't be negative or have a
+  fraction of a cent. A percentage needs its `%`, and has at most four decimal places.
+- So that totals fit in 64 bits, a rate can be at most 1000%, and a budget's amounts can add up to at
+  most 1,000,000,000,000,000.00.
+- Only the first mistake in the input is reported, and no figures are printed.
