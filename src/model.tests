@@ -1,4 +1,4 @@
-// Compares the report's summary with a slow model, on generated proposals. The model walks through
+// Compares the whole report with a slow model, on generated proposals. The model walks through
 // the grant a day at a time, in plain cents, and calls none of the program's code.
 import time
 import ./reader { Reader }
@@ -11,6 +11,8 @@ type Month = Int where 1 <= it <= 12
 type WholePercent = Int where 0 <= it <= 100
 
 type What = supplies | tuition | salary(WholePercent) | subaward(is_lake: Bool)
+
+const partners: [Str; 2] = ["Hill", "Lake"]
 
 // A line runs between two days of its year, or else for the whole year.
 data Line { what: What, cents: Cents, between: (Offset, Offset)? }
@@ -76,7 +78,7 @@ fn Grant.file(self) -> Text {
         :supplies => "cost supplies Kits {amount}"
         :tuition => "cost tuition Bo {amount}"
         :salary(effort) => "salary Ada {amount} {effort}%"
-        :subaward(is_lake) => "subaward {is_lake} {amount}"
+        :subaward(is_lake) => "subaward {partners[Int(is_lake)]} {amount}"
       })
 
       (first, last) = line.days(year)
@@ -97,77 +99,221 @@ fn daily(numerator: Int, denominator: Int, nth: Int) -> Int {
   nearest(numerator * nth, denominator) - nearest(numerator * (nth - 1), denominator)
 }
 
-fn Grant.ends_a_part(self, day: Int) -> Bool {
-  next = day + 1
-  is_new_fiscal_year = date(next).month == @fiscal_month and date(next).day == 1
-  is_new_fiscal_year or @rate(next) != @rate(day) or @cap(next) != @cap(day)
+fn Grant.starts_fiscal_year(self, day: Int) -> Bool {
+  date(day).month == @fiscal_month and date(day).day == 1
 }
 
-// Returns the direct costs, eligible spending, overhead and total of a year. `spent` is all that
-// the two subawards have been paid so far.
-fn Grant.figures(self, index: Int, edit spent: [Int; 2]) -> List<Int> {
-  year = @year(index)
-  lines = @lines[index]
-  var direct = 0, eligible = 0, overhead = 0, base = 0
-  var paid = List.filled(lines.size, 0), capped = List.filled(lines.size, 0)
+fn Grant.ends_a_part(self, day: Int) -> Bool {
+  next = day + 1
+  @starts_fiscal_year(next) or @rate(next) != @rate(day) or @cap(next) != @cap(day)
+}
+
+// What a line has come to in the current part.
+data Tally { days: Int = 0, paid: Int = 0, capped: Int = 0 }
+
+data Figures { direct: Int = 0, eligible: Int = 0, overhead: Int = 0 }
+
+// The report so far, with single spaces and no blank lines, and what's needed for its last tables.
+data Model {
+  printed: List<Text> = [],
+  spent: Map<Text, Int> = Map(),  // for each subaward, in the order that they're first listed
+  years: List<Figures> = [],
+  over_cap: List<Int> = [],
+}
+
+fn squeezed(line: Str) -> Text { line.words().list().join(" ") }
+
+fn Model.print(edit self, line: Str) { @printed.push(squeezed(line)) }
+
+fn fraction(day_count: Int, out_of: Int) -> Text {
+  if day_count == out_of { "" } else { " x {day_count}/{out_of}" }
+}
+
+fn dates(range: (Int, Int)) -> Text { "{date(range.0)} to {date(range.1)}" }
+
+// Each of these three returns what's charged, and what's eligible.
+fn Model.salary(edit self, annual: Int, cap: Int, worked: Str, tally: Tally) -> (Int, Int) {
+  pay = "{written(annual)} x {worked}"
+  paid = written(tally.paid)
+  if annual <= cap {
+    @print("Ada (salary) {pay} {paid} {paid}")
+    return (tally.paid, tally.paid)
+  }
+
+  cents = min(tally.paid, tally.capped)
+  charged = written(cents)
+  @print("Ada (salary, capped) {written(cap)} x {worked} {charged} {charged}")
+  @print("before the cap {pay} = {paid}")
+  @print("excess, not charged {paid} - {charged} = {written(tally.paid - cents)}")
+  @over_cap[@years.size] += tally.paid - cents
+  (cents, cents)
+}
+
+fn Model.cost(edit self, label: Str, charged: Int, eligible: Int) -> (Int, Int) {
+  @print("{label} {written(charged)} {written(eligible)}")
+  (charged, eligible)
+}
+
+fn Model.subaward(edit self, name: Str, spread: Str, charged: Int, threshold: Int) -> (Int, Int) {
+  left_before = max(threshold - @spent[name], 0)
+  @spent[name] += charged
+  left = max(threshold - @spent[name], 0)
+  eligible = left_before - left
+  @print("{name} (subaward) {spread} {written(charged)} {written(eligible)}")
+  @print(
+    if left_before == 0 {
+      "allowance already used up"
+    } else {
+      "allowance {written(left_before)} - {written(eligible)} = {written(left)} left"
+    }
+  )
+
+  (charged, eligible)
+}
+
+// It's the calendar year of the last day before the fiscal year next starts.
+fn Grant.fiscal_year(self, day: Int) -> Int {
+  var last = day
+  while not @starts_fiscal_year(last + 1) { last += 1 }
+  date(last).year
+}
+
+fn Model.part(edit self, grant: Grant, index: Int, part: (Int, Int), tallies: [Tally]) -> Figures {
+  year = grant.year(index)
+  cap = grant.cap(part.0)
+  length = (part.1 - part.0 + 1).with_noun("day", "days")
+  heading = "FY{grant.fiscal_year(part.0)}: {dates(part)}"
+  @print("{heading} {length}, salary cap {written(cap)} Charged Eligible")
+
+  var figures = Figures {}
+  for at, line in grant.lines[index] {
+    tally = tallies[at]
+    if tally.days == 0 { continue }
+    (first, last) = line.days(year)
+    spread = written(line.cents) + fraction(tally.days, last - first + 1)
+    (charged, eligible) = match line.what {
+      :supplies => @cost("Kits (supplies) {spread}", tally.paid, tally.paid)
+      :tuition => @cost("Bo (tuition, excluded) {spread}", tally.paid, 0)
+      :salary(effort) => {
+        @salary(line.cents, cap, "{effort}%{fraction(tally.days, twelve_months(year.0))}", tally)
+      }
+      :subaward(is_lake) => @subaward(partners[Int(is_lake)], spread, tally.paid, grant.threshold)
+    }
+
+    figures.direct += charged
+    figures.eligible += eligible
+  }
+
+  rate = grant.rate(part.0)
+  figures.overhead = nearest(figures.eligible * rate, 100)
+  @print("Direct costs {written(figures.direct)} {written(figures.eligible)}")
+  @print("Overhead {written(figures.eligible)} x {rate}% {written(figures.overhead)}")
+  figures
+}
+
+fn Model.addition(edit self, label: Str, amounts: [Int]) -> Int {
+  arithmetic: Text = if amounts.size == 1 { "" } else { amounts.map(written).join(" + ") }
+  @print("{label} {arithmetic} {written(amounts.sum())}")
+  amounts.sum()
+}
+
+fn Model.year(edit self, grant: Grant, index: Int) {
+  year = grant.year(index)
+  lines = grant.lines[index]
+  @print("YEAR {index + 1}: {dates(year)}")
+  @over_cap.push(0)
+  for line in lines {
+    if line.what is :subaward(is_lake) { _ = @spent.get_or_insert(partners[Int(is_lake)], 0) }
+  }
+
+  var parts = List<Figures>(), part_start = year.0, tallies = List.filled(lines.size, Tally {})
   for day in year.0..=year.1 {
     for at, line in lines {
       (first, last) = line.days(year)
       if not (first <= day <= last) { continue }
       nth = day - first + 1
-      cents = daily(line.cents, last - first + 1, nth)
-      match line.what {
-        :supplies => {
-          direct += cents
-          base += cents
-        }
-        :tuition => direct += cents
-        :salary(effort) => {
-          out_of = 100 * twelve_months(year.0)
-          paid[at] += daily(line.cents * effort, out_of, nth)
-          capped[at] += daily(min(line.cents, @cap(day)) * effort, out_of, nth)
-        }
-        :subaward(is_lake) => {
-          edit so_far = spent[Int(is_lake)]
-          base += min(so_far + cents, @threshold) - min(so_far, @threshold)
-          so_far += cents
-          direct += cents
-        }
+      edit tally = tallies[at]
+      tally.days += 1
+      if line.what is :salary(effort) {
+        out_of = 100 * twelve_months(year.0)
+        tally.paid += daily(line.cents * effort, out_of, nth)
+        tally.capped += daily(grant.cap(day) * effort, out_of, nth)
+      } else {
+        tally.paid += daily(line.cents, last - first + 1, nth)
       }
     }
 
-    if day == year.1 or @ends_a_part(day) {
-      for at in 0..lines.size {
-        salary = min(replace(edit paid[at], 0), replace(edit capped[at], 0))
-        direct += salary
-        base += salary
-      }
-
-      eligible += base
-      overhead += nearest(base * @rate(day), 100)
-      base = 0
+    if day == year.1 or grant.ends_a_part(day) {
+      parts.push(@part(grant, index, (part_start, day), tallies))
+      part_start = day + 1
+      tallies = List.filled(lines.size, Tally {})
     }
   }
 
-  [direct, eligible, overhead, direct + overhead]
+  @print("Year {index + 1} in all")
+  direct = @addition("Direct costs", parts.map(part => part.direct))
+  eligible = @addition("Eligible", parts.map(part => part.eligible))
+  overhead = @addition("Overhead", parts.map(part => part.overhead))
+  _ = @addition("Total", [direct, overhead])
+  @years.push(Figures { direct, eligible, overhead })
 }
 
-// Returns the amounts in each row of the summary.
-fn printed_summary(file: Str) -> List<Text> {
+fn summary_amounts(years: [Figures]) -> Text {
+  direct = years.sum(year => year.direct)
+  overhead = years.sum(year => year.overhead)
+  [direct, years.sum(year => year.eligible), overhead, direct + overhead].map(written).join(" ")
+}
+
+fn Model.last_tables(edit self, grant: Grant) {
+  @print("SUMMARY")
+  @print("Year Dates Direct Eligible Overhead Total")
+  for index in 0..@years.size {
+    @print("{index + 1} {dates(grant.year(index))} {summary_amounts([@years[index]])}")
+  }
+
+  @print("All {dates((grant.year(0).0, grant.year(@years.size - 1).1))} {summary_amounts(@years)}")
+
+  if not @spent.is_empty() {
+    @print("SUBAWARDS, over the whole grant")
+    @print("Subaward Charged Eligible")
+    for name, cents in copy @spent {
+      @print("{name} {written(cents)} {written(min(cents, grant.threshold))}")
+    }
+  }
+
+  if @over_cap.sum() > 0 {
+    @print("SALARY ABOVE THE CAP, not charged to the grant")
+    @print("Year Excess")
+    for index, cents in copy @over_cap { @print("{index + 1} {written(cents)}") }
+    @print("All {written(@over_cap.sum())}")
+  }
+}
+
+fn Grant.report(self) -> List<Text> {
+  var model = Model {}
+  model.print("TERMS")
+  model.print("Fiscal year starts {time.month_names[@fiscal_month - 1]} 1")
+  model.print("Salary cap by date, as shown for each part")
+  model.print("Subaward threshold {written(@threshold)}")
+  model.print("Excluded categories tuition")
+  for index in 0..3 { model.year(self, index) }
+  model.last_tables(self)
+  model.print("Costs are divided by calendar days. A part may be a cent away from its own")
+  model.print("arithmetic, so that the parts add back up to the cost.")
+  model.printed
+}
+
+fn printed_report(file: Str) -> List<Text> {
   var input = Reader()
   input.read(file)
   proposal = input.finish()
   sheets = worksheet.calculate(proposal.policy, proposal.years)
-  (_, some(summary)) = report.render(proposal.policy, proposal.years, sheets).cut_text("SUMMARY")
-    else panic("every report has a summary")
-  summary.lines()[3..7].map(row => row.words().list()[4..].join(" "))
+  output = report.render(proposal.policy, proposal.years, sheets)
+  output.lines().map(squeezed).filter(line => not line.is_empty())
 }
 
-test "the summary matches a day-by-day model" (grant: Grant) {
-  var spent = [0, 0], rows = List<List<Int>>()
-  for index in 0..3 { rows.push(grant.figures(index, edit spent)) }
-  rows.push(List.filled_by(4, column => rows.sum(row => row[column])))
-  expect printed_summary(grant.file()) == rows.map(row => row.map(written).join(" "))
+test "every line of the report matches a day-by-day model" (grant: Grant) {
+  expect printed_report(grant.file()) == grant.report()
 }
 
 const example: Str = embed "../examples/terms.txt"
