@@ -7,82 +7,166 @@ import ./worksheet
 
 type Cents = Int where 0 <= it <= 50_000_000
 type Offset = Int where 0 <= it <= 365
-type Month = Int where 1 <= it <= 12
-type WholePercent = Int where 0 <= it <= 100
+type DayOfYear = Int where 0 <= it <= 364
+type Nudge = Int where -3 <= it <= 3
 
-type What = supplies | tuition | salary(WholePercent) | subaward(is_lake: Bool)
+// Percentages are counted in millionths, since they may have four decimal places.
+type Effort = Int where 0 <= it <= 1_000_000
+type Rate = Int where 0 <= it <= 10_000_000
+
+// Rounding matters most to a salary that's within a few cents of a cap.
+type What = supplies | tuition | salary(Effort, near_cap: Nudge?) | subaward(is_lake: Bool)
 
 const partners: [Str; 2] = ["Hill", "Lake"]
 
 // A line runs between two days of its year, or else for the whole year.
 data Line { what: What, cents: Cents, between: (Offset, Offset)? }
 
-// The grant has three years, and the last may be short. The rate changes twice, and the cap once.
+// A budget year may come after a gap, and may be cut short.
+data Plan { gap: Offset?, cut_to: DayOfYear?, lines: List<Line> }
+type Plans = List<Plan> where 1 <= it.size <= 4
+
+// A rate or a cap, which starts on the day after the one before it. With no value, it repeats that
+// one's. The last one runs on past the end of the grant.
+data Step<T> { extra_days: Offset, value: T?, has_end: Bool }
+
+data Steps<T> { opening: T, steps: List<Step<T>>, is_listed_backward: Bool }
+  where 1 <= steps.size <= 6
+
+// Leap days are unusual around 2000 and 2100.
+table Era    | year: Int {
+  now        | 2027
+  millennium | 1998
+  century    | 2098
+}
+
 data Grant {
+  era: Era,
   start: Offset,
-  last_year_days: Offset,
-  lines: [List<Line>; 3],
-  fiscal_month: Month,
-  rates: [WholePercent; 3],
-  rate_changes: [Offset; 2],
-  caps: [Cents; 2],
-  cap_change: Offset,
+  plans: Plans,
+  fiscal_start: DayOfYear,
+  rates: Steps<Rate>,
+  caps: Steps<Cents>?,
   threshold: Cents,
 }
 
-// Days are counted from January 1, 2027.
-fn date(day: Int) -> time.Date {
-  time.Date { year: 2027, month: 1, day: 1 }.plus_days(day) else panic("it's within a few years")
+// The rest of the model reads a Grant in this form, which is closer to its file.
+data Entry { first: Int, last: Int, has_end: Bool, value: Int }
+data Item { what: What, cents: Int, days: (Int, Int), is_dated: Bool }
+data Year { days: (Int, Int), items: List<Item> }
+
+data Proposal {
+  fiscal_start: time.Date,  // Its year is ignored.
+  rates: List<Entry>,
+  caps: List<Entry>,
+  threshold: Int?,
+  years: List<Year>,
 }
 
-// The grant starts by January 1, 2028, so February 29, 2028 (day 424) is its only leap day.
+fn date(day: Int) -> time.Date { time.Date.from_day_number(day) }
+
+fn new_years_day(year: Int) -> Int { time.Date { year, month: 1, day: 1 }.day_number() }
+
 fn twelve_months(first: Int) -> Int {
-  if first <= 424 < first + 366 { 366 } else { 365 }
+  for day in first..=first + 365 {
+    if date(day).month == 2 and date(day).day == 29 { return 366 }
+  }
+
+  365
 }
 
-fn Grant.year(self, index: Int) -> (Int, Int) {
-  var first = Int(@start)
-  for _ in 0..index { first += twelve_months(first) }
-  length = if index == 2 { min(@last_year_days + 1, 365) } else { twelve_months(first) }
-  (first, first + length - 1)
+fn entries<T: Copy>(schedule: Steps<T>, days: (Int, Int), number: fn(T) -> Int) -> List<Entry> {
+  var all = List<Entry>(), first = days.0, value = number(schedule.opening)
+  for at, step in schedule.steps {
+    if step.value is some(changed) { value = number(changed) }
+    last =
+      (if at == schedule.steps.size - 1 { max(first, days.1) } else { first }) + step.extra_days
+    all.push(Entry { first, last, has_end: step.has_end, value })
+    first = last + 1
+  }
+
+  if schedule.is_listed_backward { all.reverse() }
+  all
 }
 
-fn Line.days(self, year: (Int, Int)) -> (Int, Int) {
-  (a, b) = @between else return year
+fn value_on(schedule: [Entry], day: Int) -> Int? {
+  schedule.first_where(entry => entry.first <= day <= entry.last)?.value
+}
+
+fn Line.item(self, year: (Int, Int), caps: [Entry]) -> Item {
   length = year.1 - year.0 + 1
-  (year.0 + min(a % length, b % length), year.0 + max(a % length, b % length))
+  days = if @between is some((a, b)) {
+    (year.0 + min(a % length, b % length), year.0 + max(a % length, b % length))
+  } else {
+    year
+  }
+
+  var cents = Int(@cents)
+  if @what is :salary(_, some(nudge)) and value_on(caps, days.0) is some(cap) {
+    cents = max(cap + nudge, 0)
+  }
+
+  Item { what: @what, cents, days, is_dated: @between is not none }
 }
 
-fn Grant.rate_starts(self) -> [Int; 3] { [0, 100 + @rate_changes[0], 466 + @rate_changes[1]] }
+fn Grant.proposal(self) -> Proposal {
+  var spans = List<(Int, Int)>(), next = new_years_day(@era.year) + @start
+  for plan in @plans {
+    first = next + (plan.gap else 0)
+    last = first + (plan.cut_to.map(days => Int(days)) else (twelve_months(first) - 1))
+    spans.push((first, last))
+    next = last + 1
+  }
 
-fn Grant.rate(self, day: Int) -> Int { @rates[@rate_starts().count(start => start <= day) - 1] }
-
-fn Grant.cap(self, day: Int) -> Int {
-  if day < 300 + @cap_change { @caps[0] } else { @caps[1] }
+  whole = (spans[0].0, next - 1)
+  caps: List<Entry> = if @caps is some(steps) { entries(steps, whole, cap => cap) } else { [] }
+  Proposal {
+    fiscal_start: date(new_years_day(2001) + @fiscal_start),
+    rates: entries(@rates, whole, rate => rate),
+    caps,
+    threshold: @threshold,
+    years: List.filled_by(spans.size, at => {
+      Year { days: spans[at], items: @plans[at].lines.map(line => line.item(spans[at], caps)) }
+    }),
+  }
 }
 
 fn written(cents: Int) -> Text { "{(cents / 100).with_commas()}.{(cents % 100).zero_pad(2)}" }
 
-fn Grant.file(self) -> Text {
-  var text = "fiscal-year-starts {@fiscal_month.zero_pad(2)}-01\nexclude tuition\n"
-  for index, start in @rate_starts() { text.add("rate {@rates[index]}% from {date(start)}\n") }
-  text.add("salary-cap {written(@caps[1])} from {date(300 + @cap_change)}\n")
-  text.add("salary-cap {written(@caps[0])} from {date(0)}\n")
-  text.add("subaward-threshold {written(@threshold)}\n")
-  for index, lines in @lines {
-    year = @year(index)
-    text.add("year from {date(year.0)} to {date(year.1)}\n")
-    for line in lines {
-      amount = written(line.cents)
-      text.add(match line.what {
+fn percent(millionths: Int) -> Text {
+  var text = "{millionths / 10_000}.{(millionths % 10_000).zero_pad(4)}"
+  while text.ends_with("0") { _ = text.pop() }
+  "{text.trim_suffix(".")}%"
+}
+
+fn dates(range: (Int, Int)) -> Text { "{date(range.0)} to {date(range.1)}" }
+
+fn Entry.dates(self) -> Text {
+  if @has_end { dates((@first, @last)) } else { "{date(@first)}" }
+}
+
+fn Proposal.file(self) -> Text {
+  start = @fiscal_start
+  var text = "fiscal-year-starts {start.month.zero_pad(2)}-{start.day.zero_pad(2)}\n"
+  text.add("exclude tuition\n")
+  for rate in @rates { text.add("rate {percent(rate.value)} from {rate.dates()}\n") }
+  for cap in @caps {
+    text.add("salary-cap {written(cap.value)} from {cap.dates()}\n")
+  }
+
+  if @threshold is some(cents) { text.add("subaward-threshold {written(cents)}\n") }
+  for year in @years {
+    text.add("year from {dates(year.days)}\n")
+    for item in year.items {
+      amount = written(item.cents)
+      text.add(match item.what {
         :supplies => "cost supplies Kits {amount}"
         :tuition => "cost tuition Bo {amount}"
-        :salary(effort) => "salary Ada {amount} {effort}%"
+        :salary(effort, _) => "salary Ada {amount} {percent(effort)}"
         :subaward(is_lake) => "subaward {partners[Int(is_lake)]} {amount}"
       })
 
-      (first, last) = line.days(year)
-      if line.between is not none { text.add(" from {date(first)} to {date(last)}") }
+      if item.is_dated { text.add(" from {dates(item.days)}") }
       text.add("\n")
     }
   }
@@ -99,13 +183,14 @@ fn daily(numerator: Int, denominator: Int, nth: Int) -> Int {
   nearest(numerator * nth, denominator) - nearest(numerator * (nth - 1), denominator)
 }
 
-fn Grant.starts_fiscal_year(self, day: Int) -> Bool {
-  date(day).month == @fiscal_month and date(day).day == 1
+fn Proposal.starts_fiscal_year(self, day: Int) -> Bool {
+  date(day).month == @fiscal_start.month and date(day).day == @fiscal_start.day
 }
 
-fn Grant.ends_a_part(self, day: Int) -> Bool {
-  next = day + 1
-  @starts_fiscal_year(next) or @rate(next) != @rate(day) or @cap(next) != @cap(day)
+fn Proposal.ends_a_part(self, day: Int) -> Bool {
+  @starts_fiscal_year(day + 1)
+    or value_on(@rates, day + 1) != value_on(@rates, day)
+    or value_on(@caps, day + 1) != value_on(@caps, day)
 }
 
 // What a line has come to in the current part.
@@ -129,20 +214,19 @@ fn fraction(day_count: Int, out_of: Int) -> Text {
   if day_count == out_of { "" } else { " x {day_count}/{out_of}" }
 }
 
-fn dates(range: (Int, Int)) -> Text { "{date(range.0)} to {date(range.1)}" }
-
 // Each of these three returns what's charged, and what's eligible.
-fn Model.salary(edit self, annual: Int, cap: Int, worked: Str, tally: Tally) -> (Int, Int) {
+fn Model.salary(edit self, annual: Int, cap: Int?, worked: Str, tally: Tally) -> (Int, Int) {
   pay = "{written(annual)} x {worked}"
   paid = written(tally.paid)
-  if annual <= cap {
+  allowed = min(annual, cap else annual)
+  if allowed == annual {
     @print("Ada (salary) {pay} {paid} {paid}")
     return (tally.paid, tally.paid)
   }
 
   cents = min(tally.paid, tally.capped)
   charged = written(cents)
-  @print("Ada (salary, capped) {written(cap)} x {worked} {charged} {charged}")
+  @print("Ada (salary, capped) {written(allowed)} x {worked} {charged} {charged}")
   @print("before the cap {pay} = {paid}")
   @print("excess, not charged {paid} - {charged} = {written(tally.paid - cents)}")
   @over_cap[@years.size] += tally.paid - cents
@@ -172,42 +256,50 @@ fn Model.subaward(edit self, name: Str, spread: Str, charged: Int, threshold: In
 }
 
 // It's the calendar year of the last day before the fiscal year next starts.
-fn Grant.fiscal_year(self, day: Int) -> Int {
+fn Proposal.fiscal_year(self, day: Int) -> Int {
   var last = day
   while not @starts_fiscal_year(last + 1) { last += 1 }
   date(last).year
 }
 
-fn Model.part(edit self, grant: Grant, index: Int, part: (Int, Int), tallies: [Tally]) -> Figures {
-  year = grant.year(index)
-  cap = grant.cap(part.0)
+fn Model.part(
+  edit self,
+  grant: Proposal,
+  year: Year,
+  part: (Int, Int),
+  tallies: [Tally],
+) -> Figures {
+  cap = value_on(grant.caps, part.0)
   length = (part.1 - part.0 + 1).with_noun("day", "days")
-  heading = "FY{grant.fiscal_year(part.0)}: {dates(part)}"
-  @print("{heading} {length}, salary cap {written(cap)} Charged Eligible")
+  cap_note = cap.map(cents => ", salary cap {written(cents)}") else ""
+  @print("FY{grant.fiscal_year(part.0)}: {dates(part)} {length}{cap_note} Charged Eligible")
 
   var figures = Figures {}
-  for at, line in grant.lines[index] {
+  for at, item in year.items {
     tally = tallies[at]
     if tally.days == 0 { continue }
-    (first, last) = line.days(year)
-    spread = written(line.cents) + fraction(tally.days, last - first + 1)
-    (charged, eligible) = match line.what {
+    spread = written(item.cents) + fraction(tally.days, item.days.1 - item.days.0 + 1)
+    (charged, eligible) = match item.what {
       :supplies => @cost("Kits (supplies) {spread}", tally.paid, tally.paid)
       :tuition => @cost("Bo (tuition, excluded) {spread}", tally.paid, 0)
-      :salary(effort) => {
-        @salary(line.cents, cap, "{effort}%{fraction(tally.days, twelve_months(year.0))}", tally)
+      :salary(effort, _) => {
+        worked = percent(effort) + fraction(tally.days, twelve_months(year.days.0))
+        @salary(item.cents, cap, worked, tally)
       }
-      :subaward(is_lake) => @subaward(partners[Int(is_lake)], spread, tally.paid, grant.threshold)
+      :subaward(is_lake) => {
+        threshold = grant.threshold else panic("a subaward has a threshold")
+        @subaward(partners[Int(is_lake)], spread, tally.paid, threshold)
+      }
     }
 
     figures.direct += charged
     figures.eligible += eligible
   }
 
-  rate = grant.rate(part.0)
-  figures.overhead = nearest(figures.eligible * rate, 100)
+  rate = value_on(grant.rates, part.0) else panic("every day has a rate")
+  figures.overhead = nearest(figures.eligible * rate, 1_000_000)
   @print("Direct costs {written(figures.direct)} {written(figures.eligible)}")
-  @print("Overhead {written(figures.eligible)} x {rate}% {written(figures.overhead)}")
+  @print("Overhead {written(figures.eligible)} x {percent(rate)} {written(figures.overhead)}")
   figures
 }
 
@@ -217,36 +309,36 @@ fn Model.addition(edit self, label: Str, amounts: [Int]) -> Int {
   amounts.sum()
 }
 
-fn Model.year(edit self, grant: Grant, index: Int) {
-  year = grant.year(index)
-  lines = grant.lines[index]
-  @print("YEAR {index + 1}: {dates(year)}")
+fn Model.year(edit self, grant: Proposal, index: Int) {
+  year = grant.years[index]
+  @print("YEAR {index + 1}: {dates(year.days)}")
   @over_cap.push(0)
-  for line in lines {
-    if line.what is :subaward(is_lake) { _ = @spent.get_or_insert(partners[Int(is_lake)], 0) }
+  for item in year.items {
+    if item.what is :subaward(is_lake) { _ = @spent.get_or_insert(partners[Int(is_lake)], 0) }
   }
 
-  var parts = List<Figures>(), part_start = year.0, tallies = List.filled(lines.size, Tally {})
-  for day in year.0..=year.1 {
-    for at, line in lines {
-      (first, last) = line.days(year)
+  out_of = 1_000_000 * twelve_months(year.days.0)
+  var parts = List<Figures>(), part_start = year.days.0
+  var tallies = List.filled(year.items.size, Tally {})
+  for day in year.days.0..=year.days.1 {
+    for at, item in year.items {
+      (first, last) = item.days
       if not (first <= day <= last) { continue }
       nth = day - first + 1
       edit tally = tallies[at]
       tally.days += 1
-      if line.what is :salary(effort) {
-        out_of = 100 * twelve_months(year.0)
-        tally.paid += daily(line.cents * effort, out_of, nth)
-        tally.capped += daily(grant.cap(day) * effort, out_of, nth)
+      if item.what is :salary(effort, _) {
+        tally.paid += daily(item.cents * effort, out_of, nth)
+        tally.capped += daily((value_on(grant.caps, day) else item.cents) * effort, out_of, nth)
       } else {
-        tally.paid += daily(line.cents, last - first + 1, nth)
+        tally.paid += daily(item.cents, last - first + 1, nth)
       }
     }
 
-    if day == year.1 or grant.ends_a_part(day) {
-      parts.push(@part(grant, index, (part_start, day), tallies))
+    if day == year.days.1 or grant.ends_a_part(day) {
+      parts.push(@part(grant, year, (part_start, day), tallies))
       part_start = day + 1
-      tallies = List.filled(lines.size, Tally {})
+      tallies = List.filled(year.items.size, Tally {})
     }
   }
 
@@ -264,20 +356,21 @@ fn summary_amounts(years: [Figures]) -> Text {
   [direct, years.sum(year => year.eligible), overhead, direct + overhead].map(written).join(" ")
 }
 
-fn Model.last_tables(edit self, grant: Grant) {
+fn Model.last_tables(edit self, grant: Proposal) {
   @print("SUMMARY")
   @print("Year Dates Direct Eligible Overhead Total")
   for index in 0..@years.size {
-    @print("{index + 1} {dates(grant.year(index))} {summary_amounts([@years[index]])}")
+    @print("{index + 1} {dates(grant.years[index].days)} {summary_amounts([@years[index]])}")
   }
 
-  @print("All {dates((grant.year(0).0, grant.year(@years.size - 1).1))} {summary_amounts(@years)}")
+  whole = (grant.years[0].days.0, grant.years[@years.size - 1].days.1)
+  @print("All {dates(whole)} {summary_amounts(@years)}")
 
-  if not @spent.is_empty() {
+  if not @spent.is_empty() and grant.threshold is some(threshold) {
     @print("SUBAWARDS, over the whole grant")
     @print("Subaward Charged Eligible")
     for name, cents in copy @spent {
-      @print("{name} {written(cents)} {written(min(cents, grant.threshold))}")
+      @print("{name} {written(cents)} {written(min(cents, threshold))}")
     }
   }
 
@@ -289,14 +382,16 @@ fn Model.last_tables(edit self, grant: Grant) {
   }
 }
 
-fn Grant.report(self) -> List<Text> {
+fn Proposal.report(self) -> List<Text> {
   var model = Model {}
   model.print("TERMS")
-  model.print("Fiscal year starts {time.month_names[@fiscal_month - 1]} 1")
-  model.print("Salary cap by date, as shown for each part")
-  model.print("Subaward threshold {written(@threshold)}")
+  model.print("Fiscal year starts {time.month_names[@fiscal_start.month - 1]} {@fiscal_start.day}")
+  model.print(
+    if @caps.is_empty() { "Salary cap none" } else { "Salary cap by date, as shown for each part" }
+  )
+  model.print("Subaward threshold {@threshold.map(written) else "none"}")
   model.print("Excluded categories tuition")
-  for index in 0..3 { model.year(self, index) }
+  for index in 0..@years.size { model.year(self, index) }
   model.last_tables(self)
   model.print("Costs are divided by calendar days. A part may be a cent away from its own")
   model.print("arithmetic, so that the parts add back up to the cost.")
@@ -313,7 +408,8 @@ fn printed_report(file: Str) -> List<Text> {
 }
 
 test "every line of the report matches a day-by-day model" (grant: Grant) {
-  expect printed_report(grant.file()) == grant.report()
+  proposal = grant.proposal()
+  expect printed_report(proposal.file()) == proposal.report()
 }
 
 const example: Str = embed "../examples/terms.txt"
