@@ -1,6 +1,7 @@
 // Compares the whole report with a slow model, on generated proposals. The model walks through
 // the grant a day at a time, in plain cents, and calls none of the program's code.
 import time
+import ./policy { Gap }
 import ./reader { Reader }
 import ./report
 import ./worksheet
@@ -410,6 +411,63 @@ fn printed_report(file: Str) -> List<Text> {
 test "every line of the report matches a day-by-day model" (grant: Grant) {
   proposal = grant.proposal()
   expect printed_report(proposal.file()) == proposal.report()
+}
+
+// Something to leave out of a grant's terms.
+type Hole =
+  | rate(entry: u8, days: Offset, is_at_start: Bool)
+  | cap(entry: u8, days: Offset, is_at_start: Bool)
+  | threshold
+
+fn shorten(edit schedule: List<Entry>, choice: u8, days: Int, is_at_start: Bool) {
+  if schedule.is_empty() { return }
+
+  // An entry with no end would run on into the hole.
+  for edit entry in schedule { entry.has_end = true }
+  edit entry = schedule[Int(choice) % schedule.size]
+  lost = min(days + 1, entry.last - entry.first)
+  if is_at_start { entry.first += lost } else { entry.last -= lost }
+}
+
+// Every reason that there is to refuse the budget.
+fn Proposal.gaps(self) -> List<Gap> {
+  var gaps = List<Gap>()
+  for year in @years {
+    for day in year.days.0..=year.days.1 {
+      if value_on(@rates, day) is none { gaps.push(:no_rate(day)) }
+    }
+
+    for item in year.items {
+      if item.what is :subaward(_) and @threshold is none { gaps.push(:no_threshold) }
+      if item.what is :salary(_, _) and not @caps.is_empty() {
+        for day in item.days.0..=item.days.1 {
+          if value_on(@caps, day) is none { gaps.push(:no_cap(day)) }
+        }
+      }
+    }
+  }
+
+  gaps
+}
+
+test "a hole in the terms is named, unless the budget doesn't fall in it" (
+  grant: Grant,
+  hole: Hole,
+) {
+  var proposal = grant.proposal()
+  match hole {
+    :rate(entry, days, is_at_start) => shorten(edit proposal.rates, entry, days, is_at_start)
+    :cap(entry, days, is_at_start) => shorten(edit proposal.caps, entry, days, is_at_start)
+    :threshold => proposal.threshold = none
+  }
+
+  printed = printed_report(proposal.file()) catch Gap(gap) {
+    expect proposal.gaps().has(gap)
+    return
+  }
+
+  expect proposal.gaps().is_empty()
+  expect printed == proposal.report()
 }
 
 const example: Str = embed "../examples/terms.txt"

@@ -63,6 +63,7 @@ spec fn is_right_share(
     }
     :subaward(key) => {
       is_spread_evenly
+        and policy.subaward_threshold is not none
         and share.eligible <= share.charged
         and share.treatment is :allowance(drawn_on, _)
         and drawn_on == key
@@ -187,19 +188,32 @@ spec fn shares_draw(
   }
 }
 
-// Whether the policy has a rate for every day, a cap for every day if it has caps at all, and a
-// threshold if the year has a subaward.
+// Whether the policy has a rate for every day, a cap for every day of salary if it has caps at all,
+// and a threshold if the year has a subaward.
 spec fn is_covered(policy: Policy, year: Year) -> Bool {
-  (every day in year.dates.first..=year.dates.last {
-    policy.rates.on(day) is not none
-      and (policy.caps.entries.is_empty() or policy.caps.on(day) is not none)
-  })
-    and every item in year.items {
-      item.kind is not :subaward(_) or policy.subaward_threshold is not none
+  (every day in year.dates.first..=year.dates.last { policy.rates.on(day) is not none })
+    and every item in year.items { has_terms_for(policy, item) }
+}
+
+spec fn has_terms_for(policy: Policy, item: Item) -> Bool {
+  match item.kind {
+    :cost(_) => true
+    :salary(_) => {
+      policy.caps.entries.is_empty()
+        or every day in item.dates.first..=item.dates.last { policy.caps.on(day) is not none }
     }
+    :subaward(_) => policy.subaward_threshold is not none
+  }
 }
 
 spec fn can_price(policy: Policy, item: Item, period: Period) -> Bool {
-  (period.terms.cap is not none or policy.caps.entries.is_empty())
-    and (item.kind is not :subaward(_) or policy.subaward_threshold is not none)
+  match item.kind {
+    :cost(_) => true
+    :salary(_) => {
+      policy.caps.entries.is_empty()
+        or item.dates.days_in(period.dates) == 0
+        or period.terms.cap is not none
+    }
+    :subaward(_) => policy.subaward_threshold is not none
+  }
 }

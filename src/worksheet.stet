@@ -1,5 +1,5 @@
 // Works out each year's eligible spending and overhead, and keeps every step for the report.
-part rules
+part rules, lemmas
 
 import ./allowances { Allowances }
 import ./budget { Item, Year }
@@ -120,6 +120,12 @@ fn calculate_year(policy: Policy, year: Year, edit allowances: Allowances) -> Ye
 
     prove policy.terms_on(period.dates.first) == period.terms
     prove year.dates.covers(period.dates)
+    prove every item in year.items {
+      if has_terms_for(policy, item) { can_price(policy, item, period) }
+    } by {
+      covered_item_has_a_price(policy, item, period)
+    }
+
     parts.push(calculate_part(policy, year, period, edit allowances))
   }
 
