@@ -47,13 +47,19 @@ pub spec fn Policy.governs(self, period: Period) -> Bool {
   every day in period.dates.first..=period.dates.last { @terms_on(day) == period.terms }
 }
 
-// Divides the year wherever its terms change.
+// Each part's overhead is rounded, so a needless division could move the year's total.
+pub spec fn changes_at_each_division(periods: [Period]) -> Bool {
+  every at in 1..periods.size { periods[at].terms != periods[at - 1].terms }
+}
+
+// Divides the year wherever its terms change, and nowhere else.
 pub fn Policy.divide(self, year: Span) -> List<Period> {
   claim fails == any day in year.first..=year.last { @terms_on(day) is none }
   claim if succeeds {
     tiles(result, year) and every period in result { @governs(period) }
   }
 
+  claim if succeeds { changes_at_each_division(result) }
   claim if succeeds {
     every period in result { year.covers(period.dates) }
   }
@@ -61,6 +67,8 @@ pub fn Policy.divide(self, year: Span) -> List<Period> {
   var periods = List<Period>(), first = year.first
   for day in year.first..=year.last {
     invariant every period in periods { @governs(period) }
+    invariant changes_at_each_division(periods)
+    invariant if periods.last() is some(previous) { @terms_on(day) != previous.terms }
     invariant every earlier in first..day { @terms_on(earlier) == @terms_on(day) }
 
     terms = @terms_on(day) else fail Gap.no_rate(day)

@@ -51,6 +51,10 @@ test "a line that's malformed is refused" {
     == `4: expected the end of the line, but found "x"`
   expect refusal("rate 0.5 from 2028-01-01").starts_with("4: expected a percentage")
   expect refusal("exclude") == "4: expected a category, but the line ends"
+  expect proposal_of("fiscal-year-starts 02-29") fails BadLine {
+    line_number: 1,
+    message: `expected a month and day such as 07-01, but found "02-29"`,
+  }
 }
 
 test "a line that contradicts another is refused" {

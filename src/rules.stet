@@ -2,7 +2,8 @@
 part of worksheet
 
 spec fn is_right_year(policy: Policy, year: Year, sheet: YearSheet) -> Bool {
-  tiles(sheet.parts.map(part => part.period), year.dates) and every part in sheet.parts {
+  periods = sheet.parts.map(part => part.period)
+  tiles(periods, year.dates) and changes_at_each_division(periods) and every part in sheet.parts {
     policy.governs(part.period) and is_right_part(policy, year, part)
   }
 }

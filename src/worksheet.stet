@@ -5,7 +5,7 @@ import ./allowances { Allowances }
 import ./budget { Item, Year }
 import ./days { Span }
 import ./money { Amount, Usd }
-import ./policy { Gap, Period, Policy, tiles }
+import ./policy { Gap, Period, Policy, changes_at_each_division, tiles }
 import ./proration { Work }
 
 // The rule that decided how much of a share is eligible.
