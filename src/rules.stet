@@ -39,11 +39,10 @@ spec fn is_right_share(
   match item.kind {
     :cost(category) => {
       is_spread_evenly
-        and share.treatment is :in_full | :excluded
         and if policy.excluded.has(category) {
-          share.eligible == 0
+          share.treatment is :excluded and share.eligible == 0
         } else {
-          share.eligible == share.charged
+          share.treatment is :in_full and share.eligible == share.charged
         }
     }
     :salary(effort) => {
@@ -54,7 +53,12 @@ spec fn is_right_share(
       }
 
       share.eligible == share.charged
-        and share.treatment is :in_full | :capped(_, _)
+        and shows_its_cap(item.amount, period.terms.cap, share.treatment)
+        and proration.is_within_a_cent(
+          share.paid(),
+          item.amount.units * effort.units * day_count,
+          1_000_000 * year.length(),
+        )
         and proration.is_within_a_cent(
           share.charged.units,
           allowed * effort.units * day_count,
@@ -69,6 +73,15 @@ spec fn is_right_share(
         and share.treatment is :allowance(drawn_on, _)
         and drawn_on == key
     }
+  }
+}
+
+// Someone who's paid at or under the cap has no excess. Anyone else's share names the cap in force.
+spec fn shows_its_cap(annual: Amount, cap: Amount?, treatment: Treatment) -> Bool {
+  if cap is some(limit) and annual > limit {
+    treatment is :capped(shown, _) and shown == limit
+  } else {
+    treatment is :in_full
   }
 }
 
@@ -92,7 +105,11 @@ spec fn is_whole_amount(year: Year, item: Item, cents: Int) -> Bool {
   }
 }
 
-spec fn Share.paid(self) -> Int { @charged.units + @excess().units }
+spec fn Share.over_cap(self) -> Int {
+  if @treatment is :capped(_, excess) { excess.units } else { 0 }
+}
+
+spec fn Share.paid(self) -> Int { @charged.units + @over_cap() }
 
 spec fn paid_in(part: Part, index: Int) -> Int {
   if part.shares.get(index) is some(share) { share.paid() } else { 0 }

@@ -14,6 +14,8 @@ pub fn Schedule.new() -> Schedule<T> { Schedule {} }
 
 // Returns false, and adds nothing, if that would give some day two values.
 pub fn Schedule.add(edit self, take entry: Dated<T>) -> Bool {
+  claim identical(@entries, if result { old @entries + [old entry] } else { old @entries })
+
   if @entries.any(other => starts_during(entry, other) or starts_during(other, entry)) {
     return false
   }

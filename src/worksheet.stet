@@ -25,9 +25,17 @@ pub data Part { period: Period, shares: List<Share>, totals: Totals }
 
 pub data YearSheet { parts: List<Part> }
 
-pub fn Totals.cost(self) -> Usd { @direct + @overhead }
+pub fn Totals.cost(self) -> Usd {
+  claim result.units == @direct.units + @overhead.units
+
+  @direct + @overhead
+}
 
 pub fn add_up(all: [Totals]) -> Totals {
+  claim result.direct.units == all.sum(totals => totals.direct.units)
+  claim result.eligible.units == all.sum(totals => totals.eligible.units)
+  claim result.overhead.units == all.sum(totals => totals.overhead.units)
+
   Totals {
     direct: all.sum(totals => totals.direct),
     eligible: all.sum(totals => totals.eligible),
@@ -45,6 +53,8 @@ pub fn YearSheet.totals(self) -> Totals {
 
 // The salary above the cap, which is in none of the totals.
 pub fn YearSheet.over_cap(self) -> Usd {
+  claim result.units == @parts.sum(part => part.shares.sum(share => share.over_cap()))
+
   @parts.sum(part => part.shares.sum(share => share.excess()))
 }
 
