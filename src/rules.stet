@@ -173,6 +173,70 @@ spec fn counts_first_dollars(policy: Policy, sheets: [YearSheet]) -> Bool {
   }
 }
 
+// For the end of each part of a year, given all the years before it.
+spec fn each_part_counts_first_dollars(
+  policy: Policy,
+  earlier: [YearSheet],
+  parts: [Part],
+) -> Bool {
+  every count in 0..=parts.size {
+    every key: Text {
+      is_first_dollars(
+        policy,
+        0,
+        earlier.sum(sheet => sheet.charged_to(key))
+          + parts[..count].sum(part => part.charged_to(key)),
+        earlier.sum(sheet => sheet.eligible_of(key))
+          + parts[..count].sum(part => part.eligible_of(key)),
+      )
+    }
+  }
+}
+
+// A line has what's left of the threshold after all of its subaward's spending in earlier years,
+// in earlier parts of its year, and in earlier lines of its part.
+spec fn each_line_shows_what_is_left(policy: Policy, earlier: [YearSheet], parts: [Part]) -> Bool {
+  every at, part in parts {
+    every line, share in part.shares {
+      if share.treatment is :allowance(key, _) {
+        spent = earlier.sum(sheet => sheet.charged_to(key))
+          + parts[..at].sum(other => other.charged_to(key))
+          + part.shares[..line].sum(other => other.charged_to(key))
+        draws_on(share, max(threshold_of(policy) - spent, 0))
+      }
+    }
+  }
+}
+
+spec fn draws_on(share: Share, left: Int) -> Bool {
+  share.treatment is :allowance(_, shown)
+    and shown.units == left
+    and share.eligible.units == min(share.charged.units, left)
+}
+
+// The rest of these are steps toward those two, in terms of the allowances that the code keeps.
+spec fn parts_show_what_is_left(policy: Policy, before: Allowances, parts: [Part]) -> Bool {
+  every at, part in parts {
+    every line, share in part.shares {
+      if share.treatment is :allowance(key, _) {
+        spent = before.used_by(key).units
+          + parts[..at].sum(other => other.charged_to(key))
+          + part.shares[..line].sum(other => other.charged_to(key))
+        draws_on(share, max(threshold_of(policy) - spent, 0))
+      }
+    }
+  }
+}
+
+spec fn shares_show_what_is_left(policy: Policy, before: Allowances, shares: [Share]) -> Bool {
+  every line, share in shares {
+    if share.treatment is :allowance(key, _) {
+      spent = before.used_by(key).units + shares[..line].sum(other => other.charged_to(key))
+      draws_on(share, max(threshold_of(policy) - spent, 0))
+    }
+  }
+}
+
 // For a year's opening parts, given the allowances at the start of that year.
 spec fn parts_count_first_dollars(policy: Policy, before: Allowances, parts: [Part]) -> Bool {
   every key: Text {

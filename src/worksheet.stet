@@ -81,6 +81,20 @@ pub fn calculate(policy: Policy, years: [Year]) -> List<YearSheet> {
     every count in 0..=result.size { counts_first_dollars(policy, result[..count]) }
   }
 
+  // That holds within a year too, so the allowance goes to the earliest parts, and gets their
+  // rates.
+  claim if succeeds {
+    every at, sheet in result {
+      each_part_counts_first_dollars(policy, result[..at], sheet.parts)
+    }
+  }
+
+  claim if succeeds {
+    every at, sheet in result {
+      each_line_shows_what_is_left(policy, result[..at], sheet.parts)
+    }
+  }
+
   // However many years it runs for, no subaward earns overhead on more than the threshold.
   claim if succeeds {
     every key: Text {
@@ -96,8 +110,18 @@ pub fn calculate(policy: Policy, years: [Year]) -> List<YearSheet> {
 
     invariant counts_first_dollars(policy, sheets)
     invariant every count in 0..=sheets.size { counts_first_dollars(policy, sheets[..count]) }
+    invariant every at, sheet in sheets {
+      each_part_counts_first_dollars(policy, sheets[..at], sheet.parts)
+    }
 
-    sheets.push(calculate_year(policy, year, edit allowances))
+    invariant every at, sheet in sheets {
+      each_line_shows_what_is_left(policy, sheets[..at], sheet.parts)
+    }
+
+    next = calculate_year(policy, year, edit allowances)
+    prove each_part_counts_first_dollars(policy, sheets, next.parts)
+    prove each_line_shows_what_is_left(policy, sheets, next.parts)
+    sheets.push(next)
   }
 
   sheets
@@ -110,8 +134,10 @@ fn calculate_year(policy: Policy, year: Year, edit allowances: Allowances) -> Ye
   }
 
   claim if succeeds { parts_draw(policy, old allowances, allowances, result.parts) }
+  claim if succeeds {
+    parts_show_what_is_left(policy, old allowances, result.parts)
+  }
 
-  // Within the year too, an allowance goes to the earliest parts, and so gets their rates.
   claim if succeeds {
     every count in 0..=result.parts.size {
       parts_count_first_dollars(policy, old allowances, result.parts[..count])
@@ -124,6 +150,7 @@ fn calculate_year(policy: Policy, year: Year, edit allowances: Allowances) -> Ye
     invariant parts.size == at and every done in 0..at { parts[done].period == periods[done] }
     invariant at == 0 or is_paid_through(year, parts, periods[at - 1].dates.last)
     invariant parts_draw(policy, old allowances, allowances, parts)
+    invariant parts_show_what_is_left(policy, old allowances, parts)
     invariant every count in 0..=parts.size {
       parts_count_first_dollars(policy, old allowances, parts[..count])
     }
@@ -153,6 +180,10 @@ fn calculate_part(policy: Policy, year: Year, period: Period, edit allowances: A
   }
 
   claim if succeeds {
+    shares_show_what_is_left(policy, old allowances, result.shares)
+  }
+
+  claim if succeeds {
     every index, item in year.items {
       paid_in(result, index) == paid_during(year, item, period.dates)
     }
@@ -161,6 +192,7 @@ fn calculate_part(policy: Policy, year: Year, period: Period, edit allowances: A
   var shares = List<Share>()
   for item in year.items {
     invariant shares_draw(policy, old allowances, allowances, shares)
+    invariant shares_show_what_is_left(policy, old allowances, shares)
 
     shares.push(share_of(policy, year, item, period, edit allowances))
   }
@@ -182,6 +214,7 @@ fn share_of(
   claim if succeeds { is_right_share(policy, year, item, period, result) }
   claim if succeeds { result.paid() == paid_during(year, item, period.dates) }
   claim if succeeds { shares_draw(policy, old allowances, allowances, [result]) }
+  claim if succeeds { shares_show_what_is_left(policy, old allowances, [result]) }
 
   match item.kind {
     :cost(category) => cost_share(item, period, policy.excluded.has(category))
