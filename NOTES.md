@@ -26,7 +26,9 @@
 - When a rate or a cap with an end date runs out, an earlier one with no end date doesn't come back.
 - Each salary line is capped by itself. One person's lines aren't checked to add up to at most 100%.
 - A person is never charged at more than they're paid. If rounding would do that, for a salary that's
-  barely above the cap, that part is a cent lower.
+  barely above the cap, that part is a cent lower, and so is its year.
+- If a salary is above the cap for only some of a year, its running total takes the other parts
+  first. That decides which part gets an odd cent.
 - Fringe benefits have no rule of their own, and aren't capped. They're entered as a cost.
 - "salary", "subaward" and their plurals can't be categories, since a cost would skip their rules.
   Nor can a category have a comma.

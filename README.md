@@ -61,6 +61,7 @@ apostrophe. Case and extra spaces don't matter in categories and in the names of
 - A salary is charged at the lesser of the salary and the cap, times the share of time, times the
   days worked over the days in the twelve months that begin with the budget year (365 or 366).
 - Each line's running total is rounded to the cent, with halves going up, so its parts add back up.
+  What the caps allow of a salary is one running total too, even if the cap changes during the year.
 - Overhead is rounded the same way, once for each part. A year's overhead is the sum of its parts'.
 
 ## What's proved

@@ -8,3 +8,187 @@ proof fn covered_item_has_a_price(policy: Policy, item: Item, period: Period) {
   day = max(item.dates.first, period.dates.first)
   prove if day <= period.dates.last { policy.terms_on(day) == period.terms }
 }
+
+// Each share is a step in its line's running total, so the shares add up to where that ends.
+spec fn is_part_step(year: Year, periods: [Period], at: Int, part: Part) -> Bool {
+  part.shares.size == year.items.size and every index in 0..year.items.size {
+    is_step(year, year.items[index], periods, at, part.shares[index])
+  }
+}
+
+spec fn is_step(year: Year, item: Item, periods: [Period], at: Int, share: Share) -> Bool {
+  if not (0 <= at < periods.size) { return false }
+  if item.kind is :salary(effort) {
+    if item.dates.days() > year.length() { return false }
+    work = Work { effort, dates: item.dates, year_length: year.length() }
+    is_salary_step(item.amount, work, periods, at, share)
+  } else {
+    dates = periods[at].dates
+    share.paid() == spent_through(item, dates.last) - spent_through(item, dates.first - 1)
+  }
+}
+
+spec fn spent_through(item: Item, day: Int) -> Int {
+  proration.spent_through(item.amount, item.dates, day).units
+}
+
+spec fn is_salary_step(
+  annual: Amount,
+  work: Work,
+  periods: [Period],
+  at: Int,
+  share: Share,
+) -> Bool {
+  if not (0 <= at < periods.size) { return false }
+  paid = paid_through(annual, work, periods, at + 1) - paid_through(annual, work, periods, at)
+  allowed =
+    allowed_through(annual, work, periods, at + 1) - allowed_through(annual, work, periods, at)
+  may_be_short = work.dates.days_in(periods[at].dates) > 0
+    and share.treatment is :capped(_, excess)
+    and excess == 0
+  share.paid() == paid
+    and share.charged.units <= allowed
+    and (share.charged.units == allowed or may_be_short)
+}
+
+// These three are in salary days.
+spec fn paid_salary_days(annual: Amount, work: Work, periods: [Period]) -> Int {
+  periods.sum(period => annual.units * work.dates.days_in(period.dates))
+}
+
+spec fn allowed_salary_days(annual: Amount, work: Work, periods: [Period]) -> Int {
+  periods.sum(period => allowed_salary(annual, period) * work.dates.days_in(period.dates))
+}
+
+spec fn uncapped_salary_days(annual: Amount, work: Work, periods: [Period]) -> Int {
+  periods.sum(period => {
+    if allowed_salary(annual, period) == annual.units {
+      annual.units * work.dates.days_in(period.dates)
+    } else {
+      0
+    }
+  })
+}
+
+// These two are the cents that the first `count` periods come to.
+spec fn paid_through(annual: Amount, work: Work, periods: [Period], count: Int) -> Int {
+  if not (0 <= count <= periods.size) { return 0 }
+  cents_through(annual, work, periods, count, paid_salary_days(annual, work, periods[..count]))
+}
+
+spec fn allowed_through(annual: Amount, work: Work, periods: [Period], count: Int) -> Int {
+  if not (0 <= count <= periods.size) { return 0 }
+  cents_through(annual, work, periods, count, allowed_salary_days(annual, work, periods[..count]))
+}
+
+// The uncapped periods among them step from 0, and the capped ones from where all of those end.
+spec fn cents_through(
+  annual: Amount,
+  work: Work,
+  periods: [Period],
+  count: Int,
+  salary_days: Int,
+) -> Int {
+  if not (0 <= count <= periods.size) { return 0 }
+  work.cents_for(uncapped_salary_days(annual, work, periods[..count]))
+    + work.cents_for(salary_days + uncapped_salary_days(annual, work, periods[count..]))
+    - work.cents_for(uncapped_salary_days(annual, work, periods))
+}
+
+proof fn one_more_period(annual: Amount, work: Work, periods: [Period], at: Int) {
+  require 0 <= at < periods.size
+
+  spec paid = annual.units * work.dates.days_in(periods[at].dates)
+  spec allowed = allowed_salary(annual, periods[at]) * work.dates.days_in(periods[at].dates)
+  spec uncapped = if allowed_salary(annual, periods[at]) == annual.units { paid } else { 0 }
+  claim paid_salary_days(annual, work, periods[..at + 1])
+    == paid_salary_days(annual, work, periods[..at]) + paid
+  claim allowed_salary_days(annual, work, periods[..at + 1])
+    == allowed_salary_days(annual, work, periods[..at]) + allowed
+  claim uncapped_salary_days(annual, work, periods[..at + 1])
+    == uncapped_salary_days(annual, work, periods[..at]) + uncapped
+  claim uncapped_salary_days(annual, work, periods[at..])
+    == uncapped + uncapped_salary_days(annual, work, periods[at + 1..])
+}
+
+proof fn steps_add_up(year: Year, periods: [Period], sheet: YearSheet) {
+  require tiles(periods, year.dates), sheet.parts.size == periods.size
+  require every at in 0..periods.size {
+    sheet.parts[at].period == periods[at] and is_part_step(year, periods, at, sheet.parts[at])
+  }
+
+  claim adds_back_up(year, sheet) and keeps_to_the_caps(year, sheet)
+
+  prove every index in 0..year.items.size {
+    is_whole_amount(year, year.items[index], sheet.parts.sum(part => paid_in(part, index)))
+      and keeps_line_to_the_caps(year, index, sheet.parts)
+  } by {
+    line_adds_up(year, index, periods, sheet.parts)
+  }
+}
+
+spec fn line_takes_steps(year: Year, index: Int, periods: [Period], parts: [Part]) -> Bool {
+  0 <= index < year.items.size and parts.size == periods.size and every at in 0..periods.size {
+    parts[at].period == periods[at]
+      and index < parts[at].shares.size
+      and is_step(year, year.items[index], periods, at, parts[at].shares[index])
+  }
+}
+
+proof fn line_adds_up(year: Year, index: Int, periods: [Period], parts: [Part]) {
+  require tiles(periods, year.dates), line_takes_steps(year, index, periods, parts)
+  claim is_whole_amount(year, year.items[index], parts.sum(part => paid_in(part, index)))
+  claim keeps_line_to_the_caps(year, index, parts)
+
+  item = year.items[index]
+  if item.kind is :salary(effort) {
+    work = Work { effort, dates: item.dates, year_length: year.length() }
+    salary_so_far(year, index, work, periods, parts, periods.size)
+    days_so_far(item.amount, work, year.dates, periods, periods.size)
+  } else {
+    cost_so_far(year, index, periods, parts, periods.size)
+  }
+}
+
+proof fn cost_so_far(year: Year, index: Int, periods: [Period], parts: [Part], count: Int) {
+  require tiles(periods, year.dates), line_takes_steps(year, index, periods, parts)
+  require 1 <= count <= periods.size, year.items[index].kind is not :salary(_)
+  claim parts[..count].sum(part => paid_in(part, index))
+    == spent_through(year.items[index], periods[count - 1].dates.last)
+
+  if count > 1 { cost_so_far(year, index, periods, parts, count - 1) }
+}
+
+proof fn days_so_far(annual: Amount, work: Work, year: Span, periods: [Period], count: Int) {
+  require tiles(periods, year), year.covers(work.dates), 1 <= count <= periods.size
+  claim paid_salary_days(annual, work, periods[..count])
+    == annual.units * work.dates.days_through(periods[count - 1].dates.last)
+
+  if count > 1 { days_so_far(annual, work, year, periods, count - 1) }
+}
+
+proof fn salary_so_far(
+  year: Year,
+  index: Int,
+  work: Work,
+  periods: [Period],
+  parts: [Part],
+  count: Int,
+) {
+  require line_takes_steps(year, index, periods, parts), 0 <= count <= periods.size
+  require year.items[index].kind == :salary(work.effort)
+  require work.dates == year.items[index].dates, work.year_length == year.length()
+
+  spec item = year.items[index]
+  spec charged = parts[..count].sum(part => charged_in(part, index))
+  spec allowed = allowed_through(item.amount, work, periods, count)
+  claim parts[..count].sum(part => paid_in(part, index))
+    == paid_through(item.amount, work, periods, count)
+  claim charged <= allowed
+  claim charged == allowed or any part in parts { is_barely_capped(item, part, index) }
+  claim allowed_salary_days(item.amount, work, periods[..count]) == parts[..count].sum(part => {
+    allowed_salary(item.amount, part.period) * item.dates.days_in(part.period.dates)
+  })
+
+  if count > 0 { salary_so_far(year, index, work, periods, parts, count - 1) }
+}

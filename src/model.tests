@@ -179,9 +179,30 @@ fn nearest(numerator: Int, denominator: Int) -> Int {
   (2 * numerator + denominator) / (2 * denominator)
 }
 
-// How far a line's rounded running total moves on its `nth` day.
-fn daily(numerator: Int, denominator: Int, nth: Int) -> Int {
-  nearest(numerator * nth, denominator) - nearest(numerator * (nth - 1), denominator)
+// Adds to an exact running total, and returns how far that moves once it's rounded.
+fn advance(edit total: Int, numerator: Int, denominator: Int) -> Int {
+  total += numerator
+  nearest(total, denominator) - nearest(total - numerator, denominator)
+}
+
+// Returns what's paid on each of the item's days, and for a salary, what the cap allows.
+fn Item.by_day(self, year: Year, caps: [Entry]) -> Map<Int, (Int, Int)> {
+  days = List.filled_by(@days.1 - @days.0 + 1, nth => @days.0 + nth)
+  var cents = Map<Int, (Int, Int)>(), paid = 0, capped = 0
+  :salary(effort, _) = @what else {
+    for day in days { cents[day] = (advance(edit paid, @cents, days.size), 0) }
+    return cents
+  }
+
+  // The days on which the salary is within the cap are counted first.
+  out_of = 1_000_000 * twelve_months(year.days.0)
+  for day in days.sorted_by(day => @cents > (value_on(caps, day) else @cents)) {
+    allowed = min(@cents, value_on(caps, day) else @cents)
+    cents[day] =
+      (advance(edit paid, @cents * effort, out_of), advance(edit capped, allowed * effort, out_of))
+  }
+
+  cents
 }
 
 fn Proposal.starts_fiscal_year(self, day: Int) -> Bool {
@@ -318,22 +339,13 @@ fn Model.year(edit self, grant: Proposal, index: Int) {
     if item.what is :subaward(is_lake) { _ = @spent.get_or_insert(partners[Int(is_lake)], 0) }
   }
 
-  out_of = 1_000_000 * twelve_months(year.days.0)
+  by_day = year.items.map(item => item.by_day(year, grant.caps))
   var parts = List<Figures>(), part_start = year.days.0
   var tallies = List.filled(year.items.size, Tally {})
   for day in year.days.0..=year.days.1 {
-    for at, item in year.items {
-      (first, last) = item.days
-      if not (first <= day <= last) { continue }
-      nth = day - first + 1
-      edit tally = tallies[at]
-      tally.days += 1
-      if item.what is :salary(effort, _) {
-        tally.paid += daily(item.cents * effort, out_of, nth)
-        tally.capped += daily((value_on(grant.caps, day) else item.cents) * effort, out_of, nth)
-      } else {
-        tally.paid += daily(item.cents, last - first + 1, nth)
-      }
+    for at, edit tally in tallies {
+      (paid, capped) = by_day[at].get(day) else continue
+      tally = Tally { days: tally.days + 1, paid: tally.paid + paid, capped: tally.capped + capped }
     }
 
     if day == year.days.1 or grant.ends_a_part(day) {

@@ -3,7 +3,7 @@
 // A period's share is the rounded running total at its end, less the rounded running total at its
 // start. So the roundings cancel, and the shares add back up however many periods there are.
 import ./days { Span, YearLength }
-import ./money { Amount, Effort, is_nearest }
+import ./money { Amount, Effort, Usd, is_nearest }
 
 // Whether `cents` is less than a cent away from the fraction.
 pub spec fn is_within_a_cent(cents: Int, numerator: Int, denominator: Int) -> Bool {
@@ -28,25 +28,44 @@ pub fn spent_through(amount: Amount, dates: Span, day: Int) -> Amount {
 pub data Work { effort: Effort, dates: Span, year_length: YearLength }
   where dates.days() <= year_length
 
-// The pay for the work that falls in `period`.
-pub fn salary_share(annual: Amount, work: Work, period: Span) -> Amount {
+// An annual salary in cents, counted once for each day worked. Days at different salaries can be
+// added up exactly in this form.
+pub type SalaryDays = i128
+
+pub fn Work.salary_days(self, annual: Amount, period: Span) -> SalaryDays {
+  claim result == annual.units * @dates.days_in(period)
+
+  i128(annual.units) * @dates.days_in(period)
+}
+
+// The pay for the work that falls in `period`, when the running total has reached `before`.
+pub fn salary_share(annual: Amount, work: Work, period: Span, before: SalaryDays) -> Amount {
+  require before >= 0
   claim is_within_a_cent(
     result.units,
     annual.units * work.effort.units * work.dates.days_in(period),
     1_000_000 * work.year_length,
   )
 
-  earned_through(annual, work, period.last) - earned_through(annual, work, period.first - 1)
+  claim result.units
+    == work.cents_for(before + annual.units * work.dates.days_in(period)) - work.cents_for(before)
+
+  work.pay_for(before + work.salary_days(annual, period)) - work.pay_for(before)
 }
 
-pub fn earned_through(annual: Amount, work: Work, day: Int) -> Amount {
-  claim is_nearest(
-    result.units,
-    annual.units * work.effort.units * work.dates.days_through(day),
-    1_000_000 * work.year_length,
-  )
+fn Work.pay_for(self, salary_days: SalaryDays) -> Amount {
+  require salary_days >= 0
+  claim result.units == @cents_for(salary_days)
 
-  worked = work.effort.units * work.dates.days_through(day)
-  annual.mul_div(worked, money.whole * work.year_length, :half_up)
-    else panic("a share is at most the salary")
+  cents = (salary_days * @effort.units).div_round(money.whole * @year_length, :half_up)
+    else panic("a year has days")
+  Usd.units(Int(cents))
+}
+
+pub spec fn Work.cents_for(self, salary_days: Int) -> Int {
+  opaque
+
+  claim is_nearest(result, salary_days * @effort.units, 1_000_000 * @year_length)
+
+  (2 * salary_days * @effort.units + 1_000_000 * @year_length).floor_div(2_000_000 * @year_length)
 }

@@ -14,7 +14,8 @@ test "a cost falls only on its own dates" {
 
 test "a salary is prorated over twelve months, whatever the length of the work" {
   summer = Work { effort: 50, dates: days_of(100, 172), year_length: 365 }
-  expect salary_share(100_000, summer, days_of(0, 364)) == 10_000
-  expect salary_share(100_000, summer, days_of(0, 100)) == 136.99
-  expect salary_share(100_000, summer, days_of(101, 364)) == 9863.01
+  expect salary_share(100_000, summer, days_of(0, 364), 0) == 10_000
+  expect salary_share(100_000, summer, days_of(0, 100), 0) == 136.99
+  first_day = summer.salary_days(100_000, days_of(0, 100))
+  expect salary_share(100_000, summer, days_of(101, 364), first_day) == 9863.01
 }

@@ -46,12 +46,6 @@ spec fn is_right_share(
         }
     }
     :salary(effort) => {
-      allowed = if period.terms.cap is some(cap) {
-        min(item.amount.units, cap.units)
-      } else {
-        item.amount.units
-      }
-
       share.eligible == share.charged
         and shows_its_cap(item.amount, period.terms.cap, share.treatment)
         and proration.is_within_a_cent(
@@ -61,7 +55,7 @@ spec fn is_right_share(
         )
         and proration.is_within_a_cent(
           share.charged.units,
-          allowed * effort.units * day_count,
+          allowed_salary(item.amount, period) * effort.units * day_count,
           1_000_000 * year.length(),
         )
         and (day_count == 0 or period.terms.cap is not none or policy.caps.entries.is_empty())
@@ -115,27 +109,40 @@ spec fn paid_in(part: Part, index: Int) -> Int {
   if part.shares.get(index) is some(share) { share.paid() } else { 0 }
 }
 
-// The running total that makes the parts add up. Only the proof needs these three.
-spec fn paid_through(year: Year, item: Item, day: Int) -> Int {
-  if item.kind is :salary(effort) {
-    proration.earned_through(
-      item.amount,
-      Work { effort, dates: item.dates, year_length: year.length() },
-      day,
-    ).units
-  } else {
-    proration.spent_through(item.amount, item.dates, day).units
-  }
+// Over the whole year, a salary is charged at no more than the caps allow, to the nearest cent,
+// however often they change. It's charged exactly that, unless rounding has left a capped part with
+// no excess, which takes a salary that's barely above the cap.
+spec fn keeps_to_the_caps(year: Year, sheet: YearSheet) -> Bool {
+  every index in 0..year.items.size { keeps_line_to_the_caps(year, index, sheet.parts) }
 }
 
-spec fn paid_during(year: Year, item: Item, dates: Span) -> Int {
-  paid_through(year, item, dates.last) - paid_through(year, item, dates.first - 1)
+spec fn keeps_line_to_the_caps(year: Year, index: Int, parts: [Part]) -> Bool {
+  some(item) = year.items.get(index) else return true
+  :salary(effort) = item.kind else return true
+  charged = parts.sum(part => charged_in(part, index))
+  allowed = effort.units * parts.sum(part => {
+    allowed_salary(item.amount, part.period) * item.dates.days_in(part.period.dates)
+  })
+
+  out_of = 1_000_000 * year.length()
+  (2 * charged - 1) * out_of <= 2 * allowed
+    and (money.is_nearest(charged, allowed, out_of)
+      or any part in parts { is_barely_capped(item, part, index) })
 }
 
-spec fn is_paid_through(year: Year, parts: [Part], day: Int) -> Bool {
-  every index, item in year.items {
-    parts.sum(part => paid_in(part, index)) == paid_through(year, item, day)
-  }
+spec fn allowed_salary(annual: Amount, period: Period) -> Int {
+  if period.terms.cap is some(cap) { min(annual.units, cap.units) } else { annual.units }
+}
+
+spec fn is_barely_capped(item: Item, part: Part, index: Int) -> Bool {
+  item.dates.days_in(part.period.dates) > 0
+    and part.shares.get(index) is some(share)
+    and share.treatment is :capped(_, excess)
+    and excess == 0
+}
+
+spec fn charged_in(part: Part, index: Int) -> Int {
+  if part.shares.get(index) is some(share) { share.charged.units } else { 0 }
 }
 
 // Whether `eligible` is the first dollars of `charged`, when `used` of the allowance is gone.

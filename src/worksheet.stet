@@ -6,7 +6,7 @@ import ./budget { Item, Year }
 import ./days { Span }
 import ./money { Amount, Usd }
 import ./policy { Gap, Period, Policy, changes_at_each_division, tiles }
-import ./proration { Work }
+import ./proration { SalaryDays, Work }
 
 // The rule that decided how much of a share is eligible.
 pub type Treatment =
@@ -76,6 +76,10 @@ pub fn calculate(policy: Policy, years: [Year]) -> List<YearSheet> {
     every at in 0..years.size { adds_back_up(years[at], result[at]) }
   }
 
+  claim if succeeds {
+    every at in 0..years.size { keeps_to_the_caps(years[at], result[at]) }
+  }
+
   // By the end of each year, just the first dollars of a subaward have earned overhead.
   claim if succeeds {
     every count in 0..=result.size { counts_first_dollars(policy, result[..count]) }
@@ -133,6 +137,7 @@ fn calculate_year(policy: Policy, year: Year, edit allowances: Allowances) -> Ye
     is_right_year(policy, year, result) and adds_back_up(year, result)
   }
 
+  claim if succeeds { keeps_to_the_caps(year, result) }
   claim if succeeds { parts_draw(policy, old allowances, allowances, result.parts) }
   claim if succeeds {
     parts_show_what_is_left(policy, old allowances, result.parts)
@@ -148,7 +153,7 @@ fn calculate_year(policy: Policy, year: Year, edit allowances: Allowances) -> Ye
   var parts = List<Part>()
   for at, period in periods {
     invariant parts.size == at and every done in 0..at { parts[done].period == periods[done] }
-    invariant at == 0 or is_paid_through(year, parts, periods[at - 1].dates.last)
+    invariant every done in 0..at { is_part_step(year, periods, done, parts[done]) }
     invariant parts_draw(policy, old allowances, allowances, parts)
     invariant parts_show_what_is_left(policy, old allowances, parts)
     invariant every count in 0..=parts.size {
@@ -163,16 +168,24 @@ fn calculate_year(policy: Policy, year: Year, edit allowances: Allowances) -> Ye
       covered_item_has_a_price(policy, item, period)
     }
 
-    parts.push(calculate_part(policy, year, period, edit allowances))
+    parts.push(calculate_part(policy, year, periods, at, edit allowances))
   }
 
+  proof steps_add_up(year, periods, YearSheet { parts })
   YearSheet { parts }
 }
 
-fn calculate_part(policy: Policy, year: Year, period: Period, edit allowances: Allowances) -> Part {
-  claim if year.items.all(item => can_price(policy, item, period)) { succeeds }
+fn calculate_part(
+  policy: Policy,
+  year: Year,
+  periods: [Period],
+  at: Size,
+  edit allowances: Allowances,
+) -> Part {
+  require at < periods.size
+  claim if year.items.all(item => can_price(policy, item, periods[at])) { succeeds }
   claim if succeeds {
-    result.period == period and is_right_part(policy, year, result)
+    result.period == periods[at] and is_right_part(policy, year, result)
   }
 
   claim if succeeds {
@@ -183,18 +196,15 @@ fn calculate_part(policy: Policy, year: Year, period: Period, edit allowances: A
     shares_show_what_is_left(policy, old allowances, result.shares)
   }
 
-  claim if succeeds {
-    every index, item in year.items {
-      paid_in(result, index) == paid_during(year, item, period.dates)
-    }
-  }
+  claim if succeeds { is_part_step(year, periods, at, result) }
 
+  period = periods[at]
   var shares = List<Share>()
   for item in year.items {
     invariant shares_draw(policy, old allowances, allowances, shares)
     invariant shares_show_what_is_left(policy, old allowances, shares)
 
-    shares.push(share_of(policy, year, item, period, edit allowances))
+    shares.push(share_of(policy, year, item, periods, at, edit allowances))
   }
 
   direct = shares.sum(share => Usd(share.charged))
@@ -207,15 +217,18 @@ fn share_of(
   policy: Policy,
   year: Year,
   item: Item,
-  period: Period,
+  periods: [Period],
+  at: Size,
   edit allowances: Allowances,
 ) -> Share {
-  claim if can_price(policy, item, period) { succeeds }
-  claim if succeeds { is_right_share(policy, year, item, period, result) }
-  claim if succeeds { result.paid() == paid_during(year, item, period.dates) }
+  require at < periods.size
+  claim if can_price(policy, item, periods[at]) { succeeds }
+  claim if succeeds { is_right_share(policy, year, item, periods[at], result) }
+  claim if succeeds { is_step(year, item, periods, at, result) }
   claim if succeeds { shares_draw(policy, old allowances, allowances, [result]) }
   claim if succeeds { shares_show_what_is_left(policy, old allowances, [result]) }
 
+  period = periods[at]
   match item.kind {
     :cost(category) => cost_share(item, period, policy.excluded.has(category))
     :salary(effort) => {
@@ -224,7 +237,7 @@ fn share_of(
       }
 
       work = Work { effort, dates: item.dates, year_length: year.length() }
-      salary_share(item.amount, work, period)
+      salary_share(item.amount, work, periods, at)
     }
     :subaward(key) => {
       threshold = policy.subaward_threshold else fail Gap.no_threshold
@@ -251,13 +264,51 @@ fn lacks_cap(policy: Policy, item: Item, period: Period) -> Bool {
   is_worked and period.terms.cap is none and not policy.caps.entries.is_empty()
 }
 
-fn salary_share(annual: Amount, work: Work, period: Period) -> Share {
-  paid = proration.salary_share(annual, work, period.dates)
-  if period.terms.cap is some(cap) and annual > cap {
-    // For a salary that's barely above the cap, rounding could make the capped share the larger.
-    charged = min(proration.salary_share(cap, work, period.dates), paid)
-    return Share { charged, eligible: charged, treatment: :capped(cap, paid - charged) }
+// A salary has two running totals for the year, one of what's paid and one of what the caps allow,
+// and a share is the step in each. Both take the periods within the cap first, and then the capped
+// ones. So they agree wherever there's no excess, and each is rounded just once over the year.
+fn salary_share(annual: Amount, work: Work, periods: [Period], at: Size) -> Share {
+  require at < periods.size
+  claim is_salary_step(annual, work, periods, at, result)
+
+  proof one_more_period(annual, work, periods, at)
+  dates = periods[at].dates
+  earlier = periods[..at]
+  cap = exceeded_cap(annual, periods[at]) else {
+    paid = proration.salary_share(annual, work, dates, within_cap(annual, work, earlier))
+    return Share { charged: paid, eligible: paid, treatment: :in_full }
   }
 
-  Share { charged: paid, eligible: paid, treatment: :in_full }
+  later = within_cap(annual, work, periods[at..])
+  paid = proration.salary_share(annual, work, dates, before_caps(annual, work, earlier) + later)
+  allowed = proration.salary_share(cap, work, dates, after_caps(annual, work, earlier) + later)
+
+  // For a salary that's barely above the cap, rounding could make the capped share the larger.
+  charged = min(allowed, paid)
+  Share { charged, eligible: charged, treatment: :capped(cap, paid - charged) }
+}
+
+fn exceeded_cap(annual: Amount, period: Period) -> Amount? {
+  if period.terms.cap is some(cap) and annual > cap { cap } else { none }
+}
+
+// These three add up a salary over some periods. The last leaves out those in which it's capped.
+fn before_caps(annual: Amount, work: Work, periods: [Period]) -> SalaryDays {
+  claim result == paid_salary_days(annual, work, periods)
+
+  periods.sum(period => work.salary_days(annual, period.dates))
+}
+
+fn after_caps(annual: Amount, work: Work, periods: [Period]) -> SalaryDays {
+  claim result == allowed_salary_days(annual, work, periods)
+
+  periods.sum(period => work.salary_days(exceeded_cap(annual, period) else annual, period.dates))
+}
+
+fn within_cap(annual: Amount, work: Work, periods: [Period]) -> SalaryDays {
+  claim result == uncapped_salary_days(annual, work, periods)
+
+  periods.sum(period => {
+    if exceeded_cap(annual, period) is none { work.salary_days(annual, period.dates) } else { 0 }
+  })
 }

@@ -68,6 +68,18 @@ test "each part gets its own cap" {
   expect sheet.over_cap() == 27_300
 }
 
+// These used to come to a cent more, since each cap had a running total of its own.
+test "a change of cap doesn't add a cent to the year" {
+  // The exact amounts are 102,365.753 and 101,919.452.
+  (annual, allowed) = each((Usd(250_000), Usd(102_365.75)), (Usd(228_000), Usd(101_919.45)))
+  policy = with_caps([("2026-01-01", 225_000), ("2027-01-01", 230_000)])
+  dates = span("2026-07-01", "2027-06-30")
+  year = Year { dates, items: [Item { kind: :salary(45), name: "Ada", amount: annual, dates }] }
+  sheet = calculate(policy, [year])[0]
+  expect sheet.totals().direct == allowed
+  expect sheet.totals().direct + sheet.over_cap() == annual.mul_div(45, 100, :half_up)
+}
+
 test "with no caps at all, a salary is charged in full" {
   expect salary_sheet(sample_policy(), 900_000).totals().eligible == 180_000
 }
