@@ -38,4 +38,5 @@
   fraction of a cent. A percentage needs its `%`, and has at most four decimal places.
 - So that totals fit in 64 bits, a rate can be at most 1000%, and a budget's amounts can add up to at
   most 1,000,000,000,000,000.00.
+- Lines end with LF or CR LF. Any other line break within a line, such as a lone CR, is refused.
 - Only the first mistake in the input is reported, and no figures are printed.

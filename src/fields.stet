@@ -10,11 +10,22 @@ pub data Mistake { message: Text }
 pub type Fields { words: List<Text>, at: Size = 0 }
 
 pub fn Fields.new(line: Str) -> Fields {
+  // What looks like the next line would become part of this one's comment, or of its list.
+  if line.trim_end().chars.any(is_line_break) {
+    fail Mistake {
+      message: "this has a line break that isn't LF or CR LF. Save the file with one of those",
+    }
+  }
+
   words = shlex.split(line, skip_comments: true) else fail Mistake {
     message: `a quote isn't closed. Put a name with an apostrophe in double quotes, as in "O'Hara"`,
   }
 
   Fields { words }
+}
+
+fn is_line_break(char: Char) -> Bool {
+  char is '\r' | '\u{b}' | '\u{c}' | '\u{85}' | '\u{2028}' | '\u{2029}'
 }
 
 pub fn Fields.is_done(self) -> Bool { @at >= @words.size }

@@ -57,6 +57,15 @@ test "a line that's malformed is refused" {
   }
 }
 
+test "a line can't be lost in a comment or a list, for want of a line feed" {
+  before = each("# Our terms", "exclude tuition")
+  line_break = each("\r", "\u{b}", "\u{c}", "\u{85}", "\u{2028}", "\u{2029}")
+  expect refusal("{before}{line_break}exclude equipment")
+    == "4: this has a line break that isn't LF or CR LF. Save the file with one of those"
+}
+
+expect refusal("exclude tuition\r\r\nexclude equipment\r") == "accepted"
+
 test "a line that contradicts another is refused" {
   expect refusal("fiscal-year-starts 10-01") == "4: the fiscal year's start was already given"
   expect refusal("rate 52% from 2027-06-30") == "4: this rate's dates overlap another rate's"
