@@ -34,8 +34,8 @@
   Nor can a category have a comma.
 - Two separate subawards to one institution need different names, or they share an allowance.
 - If several lines of one subaward fall in the same part, they use its allowance in the order listed.
-- An amount may have a `$` and commas between its thousands, and can't be negative or have a
-  fraction of a cent. A percentage needs its `%`, and has at most four decimal places.
+- An amount may have a `$` and commas between its thousands, and can't be negative or have more
+  than two decimal places. A percentage needs its `%`, and has at most four decimal places.
 - So that totals fit in 64 bits, a rate can be at most 1000%, and a budget's amounts can add up to at
   most 1,000,000,000,000,000.00.
 - Lines end with LF or CR LF. Any other line break within a line, such as a lone CR, is refused.

@@ -25,11 +25,12 @@ pub fn overhead(eligible: Amount, rate: Rate) -> Usd {
 }
 
 // Reads 1234.5, 1,234.50 or $1,234.50. A comma anywhere else is refused, since it may have been
-// meant as a decimal mark.
+// meant as a decimal mark. So is a third decimal place, since 25.000 may have meant 25,000.
 pub fn parse_amount(text: Str) -> Amount? {
   written = text.trim_prefix("$")
   digits = written.replace(",", "")
   if not is_plain_number(digits) { return none }
+  if digits.cut('.').1 is some(places) and places.size > 2 { return none }
   if written != digits and (written != digits.with_commas() or digits.starts_with("0")) {
     return none
   }

@@ -12,6 +12,10 @@ test "an amount that's doubtful is refused" {
   expect parse_amount(text) is none
 }
 
+test "a point between thousands isn't taken for a decimal point" {
+  expect parse_amount(each("25.000", "1.250", "$225.700")) is none
+}
+
 expect parse_amount("1,000,000,000,000,000.00") == max_amount
 expect parse_amount("1,000,000,000,000,000.01") is none
 
