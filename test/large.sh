@@ -34,3 +34,20 @@ END
 "$PROGRAM" rich > rich.out
 most=1,000,000,000,000,000.00
 expect_totals rich.out "$most $most 10,000,000,000,000,000.00 11,000,000,000,000,000.00"
+
+# The same salary, with a cap that changes every day. It's a dollar below the salary on 183 days, so
+# the caps take 183/365 of a dollar from the year.
+head -n 2 rich > restless
+awk 'BEGIN {
+  split("31 28 31 30 31 30 31 31 30 31 30 31", month_days)
+  for (month = 1; month <= 12; month++) {
+    for (day = 1; day <= month_days[month]; day++) {
+      cap = (n++ % 2 == 0) ? "999,999,999,999,999" : "1,000,000,000,000,000"
+      printf "salary-cap %s from 2030-%02d-%02d\n", cap, month, day
+    }
+  }
+  print "year from 2030-01-01 to 2030-12-31\nsalary Ada 1,000,000,000,000,000 100%"
+}' >> restless
+"$PROGRAM" restless > restless.out
+most=999,999,999,999,999.50
+expect_totals restless.out "$most $most 9,999,999,999,999,995.00 10,999,999,999,999,994.50"
