@@ -32,6 +32,7 @@
 - Fringe benefits have no rule of their own, and aren't capped. They're entered as a cost.
 - "salary", "subaward" and their plurals can't be categories, since a cost would skip their rules.
   Nor can a category have a comma.
+- Several `exclude` lines add up to one list, and so do several `eligible` lines.
 - Two separate subawards to one institution need different names, or they share an allowance.
 - If several lines of one subaward fall in the same part, they use its allowance in the order listed.
 - An amount may have a `$` and commas between its thousands, and can't be negative or have more

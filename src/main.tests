@@ -44,6 +44,32 @@ test "a mistake in the input exits with 1, and prints no figures" with scenarios
   })
 }
 
+test "a subaward that's spelled two ways has one total and one allowance" with scenarios {
+  with_tool(() => {
+    outcome = run_budget("""
+      year on 2027-01-01
+      subaward "Lake State" 20,000
+      year on 2028-01-01
+      subaward "LAKE  STATE" 20,000
+      """)
+    expect outcome.stdout.contains("Eligible\nLake State  40,000.00  25,000.00\n\n")
+  })
+}
+
+test "terms that were left out are shown as none" with scenarios {
+  with_tool(() => {
+    write_file("bare", "fiscal-year-starts 04-06\nrate 50% from 2020-01-01\nyear on 2027-01-01")
+    expect run_command("bare").stdout.starts_with("""
+      TERMS
+
+        Fiscal year starts   April 6
+        Salary cap           none
+        Subaward threshold   none
+        Excluded categories  none
+      """)
+  })
+}
+
 test "a bad command line or file exits with 2" with scenarios {
   with_tool(() => {
     expect run_command("").exit_code == 2

@@ -117,7 +117,8 @@ test "there's one threshold, and no way around it" {
   expect proposal_of("{opening}\nsubaward-threshold 25,000").policy.subaward_threshold == 25_000
   expect refusal("subaward-threshold 1\nsubaward-threshold 1")
     == "5: the subaward threshold was already given"
-  expect refusal("cost subaward Lake 90,000").ends_with("can't be a category")
+  expect refusal("cost {each("subaward", "Subawards")} Lake 90,000")
+    .ends_with("can't be a category")
 }
 
 test "listing the eligible categories catches a misspelled one" {
@@ -126,6 +127,17 @@ test "listing the eligible categories catches a misspelled one" {
   expect refusal("cost equipmnet Laser 5\n{lists}")
     == `year 1 has the category "equipmnet", which is neither eligible nor excluded`
   expect refusal("{lists} equipment") == `"equipment" is both eligible and excluded`
+}
+
+test "a later list of categories adds to an earlier one" {
+  expect proposal_of("exclude tuition\n{opening}\nexclude equipment").policy.excluded.keys()
+    == ["tuition", "equipment"]
+  expect refusal("eligible travel\ncost travel Trip 5\neligible supplies") == "accepted"
+}
+
+test "a misspelled category is caught in any year" {
+  expect refusal("eligible travel\nyear on 2028-01-01\ncost travle Trip 5")
+    == `year 2 has the category "travle", which is neither eligible nor excluded`
 }
 
 test "a comma can't slip into an excluded category" {
