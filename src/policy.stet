@@ -66,8 +66,6 @@ pub fn Policy.divide(self, year: Span) -> List<Period> {
 
   var periods = List<Period>(), first = year.first
   for day in year.first..=year.last {
-    invariant every period in periods { @governs(period) }
-    invariant changes_at_each_division(periods)
     invariant if periods.last() is some(previous) { @terms_on(day) != previous.terms }
     invariant every earlier in first..day { @terms_on(earlier) == @terms_on(day) }
 

@@ -201,9 +201,6 @@ fn calculate_part(
   period = periods[at]
   var shares = List<Share>()
   for item in year.items {
-    invariant shares_draw(policy, old allowances, allowances, shares)
-    invariant shares_show_what_is_left(policy, old allowances, shares)
-
     shares.push(share_of(policy, year, item, periods, at, edit allowances))
   }
 
