@@ -1,9 +1,77 @@
 // Facts that the worksheet's proofs need. Nothing here is a rule, and none of it runs.
 part of worksheet
 
+spec fn can_price(policy: Policy, item: Item, period: Period) -> Bool {
+  match item.kind {
+    :cost(_) => true
+    :salary(_) => {
+      policy.caps.entries.is_empty()
+        or item.dates.days_in(period.dates) == 0
+        or period.terms.cap is not none
+    }
+    :subaward(_) => policy.subaward_threshold is not none
+  }
+}
+
 proof fn covered_item_has_a_price(policy: Policy, item: Item, period: Period) {
   require policy.governs(period)
   claim if has_terms_for(policy, item) { can_price(policy, item, period) }
+}
+
+// These restate the subaward rules in terms of the allowances that the code keeps.
+spec fn parts_show_what_is_left(policy: Policy, before: Allowances, parts: [Part]) -> Bool {
+  every at, part in parts {
+    every line, share in part.shares {
+      if share.treatment is :allowance(key, _) {
+        spent = before.used_by(key).units
+          + parts[..at].sum(other => other.charged_to(key))
+          + part.shares[..line].sum(other => other.charged_to(key))
+        draws_on(share, max(threshold_of(policy) - spent, 0))
+      }
+    }
+  }
+}
+
+spec fn shares_show_what_is_left(policy: Policy, before: Allowances, shares: [Share]) -> Bool {
+  every line, share in shares {
+    if share.treatment is :allowance(key, _) {
+      spent = before.used_by(key).units + shares[..line].sum(other => other.charged_to(key))
+      draws_on(share, max(threshold_of(policy) - spent, 0))
+    }
+  }
+}
+
+// For a year's opening parts, given the allowances at the start of that year.
+spec fn parts_count_first_dollars(policy: Policy, before: Allowances, parts: [Part]) -> Bool {
+  every key: Text {
+    is_first_dollars(
+      policy,
+      before.used_by(key).units,
+      parts.sum(part => part.charged_to(key)),
+      parts.sum(part => part.eligible_of(key)),
+    )
+  }
+}
+
+// These two say that the allowances went from `before` to `after` by giving out first dollars.
+spec fn parts_draw(policy: Policy, before: Allowances, after: Allowances, parts: [Part]) -> Bool {
+  parts_count_first_dollars(policy, before, parts) and every key: Text {
+    after.used_by(key).units == before.used_by(key).units + parts.sum(part => part.eligible_of(key))
+  }
+}
+
+spec fn shares_draw(
+  policy: Policy,
+  before: Allowances,
+  after: Allowances,
+  shares: [Share],
+) -> Bool {
+  every key: Text {
+    used = before.used_by(key).units
+    eligible = shares.sum(share => share.eligible_of(key))
+    after.used_by(key).units == used + eligible
+      and is_first_dollars(policy, used, shares.sum(share => share.charged_to(key)), eligible)
+  }
 }
 
 // Each share is a step in its line's running total, so the shares add up to where that ends.

@@ -221,62 +221,6 @@ spec fn draws_on(share: Share, left: Int) -> Bool {
     and share.eligible.units == min(share.charged.units, left)
 }
 
-// The rest of these are steps toward those two, in terms of the allowances that the code keeps.
-spec fn parts_show_what_is_left(policy: Policy, before: Allowances, parts: [Part]) -> Bool {
-  every at, part in parts {
-    every line, share in part.shares {
-      if share.treatment is :allowance(key, _) {
-        spent = before.used_by(key).units
-          + parts[..at].sum(other => other.charged_to(key))
-          + part.shares[..line].sum(other => other.charged_to(key))
-        draws_on(share, max(threshold_of(policy) - spent, 0))
-      }
-    }
-  }
-}
-
-spec fn shares_show_what_is_left(policy: Policy, before: Allowances, shares: [Share]) -> Bool {
-  every line, share in shares {
-    if share.treatment is :allowance(key, _) {
-      spent = before.used_by(key).units + shares[..line].sum(other => other.charged_to(key))
-      draws_on(share, max(threshold_of(policy) - spent, 0))
-    }
-  }
-}
-
-// For a year's opening parts, given the allowances at the start of that year.
-spec fn parts_count_first_dollars(policy: Policy, before: Allowances, parts: [Part]) -> Bool {
-  every key: Text {
-    is_first_dollars(
-      policy,
-      before.used_by(key).units,
-      parts.sum(part => part.charged_to(key)),
-      parts.sum(part => part.eligible_of(key)),
-    )
-  }
-}
-
-// These two say that the allowances went from `before` to `after` by giving out first dollars.
-spec fn parts_draw(policy: Policy, before: Allowances, after: Allowances, parts: [Part]) -> Bool {
-  parts_count_first_dollars(policy, before, parts) and every key: Text {
-    after.used_by(key).units == before.used_by(key).units + parts.sum(part => part.eligible_of(key))
-  }
-}
-
-spec fn shares_draw(
-  policy: Policy,
-  before: Allowances,
-  after: Allowances,
-  shares: [Share],
-) -> Bool {
-  every key: Text {
-    used = before.used_by(key).units
-    eligible = shares.sum(share => share.eligible_of(key))
-    after.used_by(key).units == used + eligible
-      and is_first_dollars(policy, used, shares.sum(share => share.charged_to(key)), eligible)
-  }
-}
-
 // Whether the policy has a rate for every day, a cap for every day of salary if it has caps at all,
 // and a threshold if the year has a subaward.
 spec fn is_covered(policy: Policy, year: Year) -> Bool {
@@ -290,18 +234,6 @@ spec fn has_terms_for(policy: Policy, item: Item) -> Bool {
     :salary(_) => {
       policy.caps.entries.is_empty()
         or every day in item.dates.first..=item.dates.last { policy.caps.on(day) is not none }
-    }
-    :subaward(_) => policy.subaward_threshold is not none
-  }
-}
-
-spec fn can_price(policy: Policy, item: Item, period: Period) -> Bool {
-  match item.kind {
-    :cost(_) => true
-    :salary(_) => {
-      policy.caps.entries.is_empty()
-        or item.dates.days_in(period.dates) == 0
-        or period.terms.cap is not none
     }
     :subaward(_) => policy.subaward_threshold is not none
   }
