@@ -24,9 +24,11 @@
 - A fiscal year is named for the calendar year in which it ends, and can't start on February 29.
 - There may be gaps between budget years, but no overlaps. A year's lines have to be in its file.
 - When a rate or a cap with an end date runs out, an earlier one with no end date doesn't come back.
+- Rule 4 is applied to the nearest cent over a line's year. A part may be over by less than
+  a cent.
 - Each salary line is capped by itself. One person's lines aren't checked to add up to at most 100%.
 - A person is never charged at more than they're paid. If rounding would do that, for a salary that's
-  barely above the cap, that part is a cent lower, and so is its year.
+  barely above the cap, that part is a cent lower, and no other part makes it up.
 - If a salary is above the cap for only some of a year, its running total takes the other parts
   first. That decides which part gets an odd cent.
 - Fringe benefits have no rule of their own, and aren't capped. They're entered as a cost.

@@ -65,23 +65,50 @@ apostrophe. Case and extra spaces don't matter in categories and in the names of
 - Overhead is rounded the same way, once for each part. A year's overhead is the sum of its parts'.
 
 ## What's proved
-These hold for every calculation that finishes. The claims are in src/worksheet.stet,
-src/rules.stet and the modules that they call.
-- The parts of a cost or a subaward add up to exactly its amount. The parts of a salary, with any
-  excess over the cap, add up to the person's pay for that time, to the nearest cent.
-- Each part of a cost or a subaward is within a cent of its exact share by days.
+These hold for every calculation that finishes. The claims are on `calculate` in src/worksheet.stet
+and in the modules that it calls, and src/rules.stet defines their terms.
+
+**Dates**
 - Every day of a budget year is in exactly one part, which has the rate and the cap in force that day.
-- In each part, a salary is charged within a cent of the lesser of the salary and the cap, times the
-  share of time and of the year. Only what's charged is eligible.
+- A year is divided where the fiscal year, the rate or the cap changes, and nowhere else.
+- The fiscal year changes on its starting month and day, and on no other. The twelve months that a
+  salary is divided by run to the day before their anniversary. (That's only tested for a budget
+  year that starts in 9999.)
+- The calculation refuses a budget just when one of its days has no rate, a day of salary has no cap
+  (if there are any caps), or there's a subaward and no threshold.
+
+**Costs and overhead**
+- The parts of a cost or a subaward add up to exactly its amount, and each is within a cent of its
+  exact share by days.
 - An excluded cost is never eligible, and any other cost is eligible in full.
-- By the end of each part of each year, a subaward's eligible spending so far is the lesser of its
-  spending so far and the threshold.
-- A part's overhead is its eligible spending times its rate, to the nearest cent, and a year's totals
-  are the sums of its parts'.
-- The calculation never refuses a budget if every day has a rate and a cap (or there are no caps),
-  and there's a threshold for any subawards.
+- A part's overhead is its eligible spending times its rate, to the nearest cent. A part's direct and
+  eligible totals are the sums of its lines', and a year's totals are the sums of its parts'.
+
+**Salaries.** What's allowed is the lesser of the salary and the cap, times the share of time and of
+the year. Each line is judged by itself, even if one person has several.
+- Over a year, a line is charged no more than what's allowed, rounded once to the nearest cent,
+  however often the cap changes. It's charged exactly that, unless the salary is so near the cap that
+  a capped part's excess comes to 0.00.
+- In each part, it's charged within a cent of what's allowed, and only what's charged is eligible.
+- In a part where the salary is at or under the cap, there's no excess. In any other, the line is
+  given the cap that's in force to show.
+- What's charged and the excess add up to the person's pay: within a cent in each part, and to the
+  nearest cent over the year. A year's salary above the cap is the sum of its lines' excesses.
+
+**Subawards**
+- By the end of each part of each year, a subaward's eligible spending since the grant began is the
+  lesser of its spending since then and the threshold.
+- The allowance that a line starts with is what's left of the threshold after that subaward's earlier
+  years, parts and lines. The line is eligible up to that amount.
 
 ## What's only tested
-Reading the files and matching names, finding a day's fiscal year and a year's length, and printing
-the report with its grand totals are tested by examples, and against a day-by-day model on generated
-budgets. That the totals can't overflow is tested at the limits, and checked as the program runs.
+The proofs start from the terms and the budget once they've been read, and stop at the figures that
+are handed to the report.
+- Reading the files, matching names, refusing bad lines and the exit codes are tested by examples.
+- Printing the report is tested, along with the sums that it gathers itself: the "All" rows and each
+  subaward's totals. On generated budgets, every line of it is compared with a day-by-day model
+  (src/model.tests), and so is the day that a refusal names. Column layout rests on examples.
+
+## What's checked as it runs
+That no sum overflows, and that the years reach the calculation in date order, are checked on every
+run, and tested at the limits. If either failed, the program would stop with no figures.
