@@ -2,7 +2,7 @@
 import ./days { Day }
 
 // With no `last`, the value lasts until the next one starts.
-pub data Dated<T> { first: Day, last: Day?, value: T }
+pub data Dated<T> { first: Day, last: Day?, value: T } where first <= (last else first)
 
 // The entries may be in any order.
 pub type Schedule<T> { pub readonly entries: List<Dated<T>> = [] }
@@ -14,6 +14,7 @@ pub fn Schedule.new() -> Schedule<T> { Schedule {} }
 
 // Returns false, and adds nothing, if that would give some day two values.
 pub fn Schedule.add(edit self, take entry: Dated<T>) -> Bool {
+  claim result == every other in old @entries { lie_apart(old entry, other) }
   claim identical(@entries, if result { old @entries + [old entry] } else { old @entries })
 
   if @entries.any(other => starts_during(entry, other) or starts_during(other, entry)) {
@@ -22,6 +23,11 @@ pub fn Schedule.add(edit self, take entry: Dated<T>) -> Bool {
 
   @entries.push(entry)
   true
+}
+
+// An entry with no end counts only its first day, since it gives way to the next one.
+spec fn lie_apart<T>(a: Dated<T>, b: Dated<T>) -> Bool {
+  (a.last else a.first) < b.first or (b.last else b.first) < a.first
 }
 
 fn starts_during<T>(entry: Dated<T>, other: Dated<T>) -> Bool {
