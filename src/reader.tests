@@ -144,3 +144,25 @@ test "a comma can't slip into an excluded category" {
   expect refusal(each("exclude equipment, tuition", "exclude equipment,tuition"))
     == "4: separate categories with spaces, and not with commas"
 }
+
+fn is_excluded(listed: Str, category: Str) -> Bool {
+  proposal = proposal_of("{opening}\nexclude \"{listed}\"\ncost \"{category}\" Kit 5")
+  proposal.years[0].items[0].kind is :cost(name) and proposal.policy.excluded.has(name)
+}
+
+fn is_one_subaward(first: Str, second: Str) -> Bool {
+  proposal = proposal_of("{opening}\nsubaward \"{first}\" 5\nsubaward \"{second}\" 5")
+  proposal.years[0].items[0].kind == proposal.years[0].items[1].kind
+}
+
+test "a name that was pasted from a document is the same as one that was typed" {
+  (typed, pasted) = each(
+    ("St. Mary's", "St. Mary\u{2019}s"),
+    ("UW-Madison", "UW\u{2013}Madison"),
+    ("Lake State", "Lake\u{202f}State"),
+    ("equipment", "equipment\u{200b}"),
+    ("equipment", "equip\u{ad}ment"),
+  )
+  expect is_one_subaward(typed, pasted)
+  expect is_excluded(pasted, typed)
+}
