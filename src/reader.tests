@@ -166,3 +166,46 @@ test "a name that was pasted from a document is the same as one that was typed" 
   expect is_one_subaward(typed, pasted)
   expect is_excluded(pasted, typed)
 }
+
+// A piece of a name, and the ways in which a keyboard, a word processor or a PDF may write it.
+table Glyph  | spellings: [Str] {
+  a          | ["a", "A", "\u{ff41}"]
+  e          | ["e", "E"]
+  e_acute    | ["\u{e9}", "\u{c9}", "e\u{301}", "e\u{200d}\u{301}"]
+  fi         | ["fi", "FI", "\u{fb01}"]
+  one        | ["1", "\u{ff11}"]
+  plus       | ["+"]
+  apostrophe | ["b'", "b\u{2019}", "b\u{2018}", "b\u{2bc}", "b\u{2bb}"]
+  hyphen     | ["c-", "c\u{2010}", "c\u{2011}", "c\u{2013}", "c\u{2014}", "c\u{2212}"]
+  space      | ["d d", "d  d", "d\td", "d\u{a0}d", "d\u{2009}d", "d\u{202f}d", "d \u{200b} d"]
+}
+
+const invisibles: [Str] = ["", "\u{ad}", "\u{200b}", "\u{200e}", "\u{2060}", "\u{feff}"]
+
+data Stroke { glyph: Glyph, spelling: u8, invisible: u8 }
+type Strokes = List<Stroke> where it.size > 0
+
+fn pasted_name(strokes: [Stroke]) -> Text {
+  strokes
+    .map(stroke => {
+      spellings = stroke.glyph.spellings
+      spellings[Int(stroke.spelling) % spellings.size]
+        + invisibles[Int(stroke.invisible) % invisibles.size]
+    })
+    .join("")
+}
+
+fn typed_name(strokes: [Stroke]) -> Text {
+  strokes.map(stroke => stroke.glyph.spellings[0]).join("")
+}
+
+test "names that read the same are the same" (strokes: Strokes) {
+  expect is_one_subaward(typed_name(strokes), pasted_name(strokes))
+  expect is_excluded(pasted_name(strokes), typed_name(strokes))
+}
+
+test "names that read differently are different" (first: Strokes, second: Strokes) {
+  is_same = typed_name(first) == typed_name(second)
+  expect is_one_subaward(pasted_name(first), pasted_name(second)) == is_same
+  expect is_excluded(pasted_name(first), pasted_name(second)) == is_same
+}
