@@ -53,7 +53,8 @@ The files are plain text, and are read as one, so an office can keep its terms i
 
 A `salary`, `subaward` or `cost` covers its whole year, unless it ends with `on DATE` or
 `from DATE to DATE`. Both ends are included. Put a name in double quotes if it has a space or an
-apostrophe. Case and extra spaces don't matter in categories and in the names of subawards.
+apostrophe. In categories and in the names of subawards, case and extra spaces don't matter, and nor
+do curly or straight apostrophes, the length of a dash or invisible characters.
 
 ## The arithmetic
 - A budget year is divided wherever the fiscal year, the rate or the cap changes.

@@ -102,8 +102,3 @@ pub fn Fields.open_span(edit self) -> (Day, Day?) {
   first = @day_after("from")
   (first, if @is_done() { none } else { @last_day(first) })
 }
-
-// Two names are the same if they differ only in case or spacing.
-pub fn key(name: Str) -> Text {
-  unicode.name_key(name.replace("\u{a0}", " ").words().list().join(" "))
-}

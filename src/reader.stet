@@ -3,6 +3,7 @@ import ./budget { Item, Kind, Year }
 import ./days { FiscalStart, Span }
 import ./fields { Fields, Mistake }
 import ./money { Amount, Effort, Rate }
+import ./names
 import ./policy { Policy }
 import ./schedule { Dated, Schedule }
 
@@ -91,7 +92,7 @@ fn Reader.read_threshold(edit self, edit line: Fields) {
 
 // Entered as a plain cost, a salary would escape the cap, and a subaward the threshold.
 fn category(edit line: Fields) -> Text {
-  name = fields.key(line.word("a category"))
+  name = names.key(line.word("a category"))
   if name.has(',') {
     fail refuse("separate categories with spaces, and not with commas")
   }
@@ -133,7 +134,7 @@ fn Reader.read_salary(edit self, edit line: Fields) {
 fn Reader.read_subaward(edit self, edit line: Fields) {
   name = line.word("a subaward's name")
   amount = line.amount()
-  @add_item(edit line, :subaward(fields.key(name)), name, amount)
+  @add_item(edit line, :subaward(names.key(name)), name, amount)
 }
 
 fn Reader.read_cost(edit self, edit line: Fields) {
