@@ -209,3 +209,23 @@ test "names that read differently are different" (first: Strokes, second: Stroke
   expect is_one_subaward(pasted_name(first), pasted_name(second)) == is_same
   expect is_excluded(pasted_name(first), pasted_name(second)) == is_same
 }
+
+test "a category that only just misses its exclusion is refused" {
+  expect refusal("exclude patient care\ncost \"patient care\" Scans 48,000")
+    == `year 1 has the category "patient care", which isn't excluded, though each of its words is. `
+      + "Put it in double quotes in the exclude line, or give it another name"
+  expect refusal("exclude patient-care\ncost \"patient care\" Scans 48,000")
+    == `year 1 has the category "patient care", which looks like the excluded "patient-care". `
+      + "Spell them alike, or give it another name"
+  expect refusal("exclude tuition equipment.\ncost equipment Laser 48,000")
+    .contains(`looks like the excluded "equipment."`)
+  expect refusal(each("exclude equipment; tuition", "exclude equipment;tuition"))
+    == "4: separate categories with spaces, and not with semicolons"
+}
+
+test "punctuation doesn't get a subaward past its threshold" {
+  expect refusal("subaward \"Univ. of Iowa\" 5\nyear on 2028-01-01\nsubaward \"Univ of Iowa\" 5")
+    == `6: "Univ of Iowa" looks like the subaward "Univ. of Iowa". `
+      + "Spell them alike, or give it another name"
+  expect refusal("cost sub-award Lake 90,000").ends_with("can't be a category")
+}
