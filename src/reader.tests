@@ -229,3 +229,47 @@ test "punctuation doesn't get a subaward past its threshold" {
       + "Spell them alike, or give it another name"
   expect refusal("cost sub-award Lake 90,000").ends_with("can't be a category")
 }
+
+// A word of a name, with what may be written before it and after it.
+table Word | spelling: Str {
+  care     | "care"
+  lake     | "Lake"
+  cafe     | "caf\u{e9}"
+  year     | "2027"
+}
+
+data Punctuated { word: Word, before: u8, after: u8 }
+type Phrase = List<Punctuated> where 1 <= it.size <= 3
+
+const marks: [Str] = ["", " ", ".", ",", ";", ":", "-", "_", "/", "(", ")", "&", "*", "\u{1a}"]
+
+fn mark(choice: u8) -> Str { marks[Int(choice) % marks.size] }
+
+fn plain(phrase: Phrase) -> Text { phrase.map(part => part.word.spelling).join(" ") }
+
+fn punctuated(phrase: Phrase) -> Text {
+  phrase.map(part => "{mark(part.before)}{part.word.spelling}{mark(part.after)}").join("")
+}
+
+test "punctuation or missing quotes never make an excluded cost eligible" (phrase: Phrase) {
+  (listed, category) = each(
+    ("\"{punctuated(phrase)}\"", plain(phrase)),
+    ("\"{plain(phrase)}\"", punctuated(phrase)),
+    (plain(phrase), plain(phrase)),
+  )
+  proposal = proposal_of("{opening}\nexclude {listed}\ncost \"{category}\" Kit 5") catch _ {
+    return
+  }
+
+  expect proposal.years[0].items[0].kind is :cost(name) and proposal.policy.excluded.has(name)
+}
+
+test "punctuation never gives a subaward a second allowance" (phrase: Phrase) {
+  expect is_one_subaward(plain(phrase), punctuated(phrase)) catch _ { return }
+}
+
+test "names with different words are kept apart" (first: Phrase, second: Phrase) {
+  if plain(first) == plain(second) { return }
+  expect not is_one_subaward(punctuated(first), punctuated(second))
+  expect not is_excluded("other {plain(first)}", plain(second))
+}
