@@ -33,7 +33,10 @@
   first. That decides which part gets an odd cent.
 - Fringe benefits have no rule of their own, and aren't capped. They're entered as a cost.
 - "salary", "subaward" and their plurals can't be categories, since a cost would skip their rules.
-  Nor can a category have a comma.
+  Nor can a category have a comma or a semicolon.
+- A cost is refused if its category differs from an excluded one only in punctuation or spaces, or
+  if each of its words is excluded by itself, unless the category is listed as `eligible`.
+- Two subawards whose names differ only in punctuation or spaces are refused.
 - Several `exclude` lines add up to one list, and so do several `eligible` lines.
 - Two separate subawards to one institution need different names, or they share an allowance.
 - If several lines of one subaward fall in the same part, they use its allowance in the order listed.

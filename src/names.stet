@@ -20,3 +20,19 @@ fn as_typed(char: Char) -> Char {
     else => char
   }
 }
+
+// A key without its punctuation and spaces. If two keys have one outline, only their author knows
+// whether they're the same. Symbols stay, since "equipment<5k" is no slip for "equipment>5k".
+pub fn outline(name_key: Str) -> Text {
+  var kept = ""
+  for char in name_key.chars {
+    if is_letter_digit_or_symbol(char) { kept.push_char(char) }
+  }
+
+  kept
+}
+
+// The M in a Unicode category's label is for accents and other marks on a letter.
+fn is_letter_digit_or_symbol(char: Char) -> Bool {
+  unicode.category(char).label[0] is 'L' | 'M' | 'N' | 'S'
+}

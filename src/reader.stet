@@ -19,6 +19,7 @@ pub type Reader {
   excluded: Set<Text> = Set(),
   eligible: Set<Text> = Set(),
   subaward_threshold: Amount? = none,
+  subawards: Map<Text, Text> = Map(),  // each one's first spelling, by its outline
   years: List<Year> = [],
   is_in_year: Bool = false,  // A year ends with its file, so the next file can't add to it.
   all_amounts: Amount = 0,
@@ -36,6 +37,8 @@ pub fn Reader.read(edit self, text: Str) {
 }
 
 fn refuse(take message: Text) -> Mistake { Mistake { message } }
+
+const look_alike_advice = "Spell them alike, or give it another name"
 
 fn Reader.read_line(edit self, text: Str) {
   var line = Fields(text)
@@ -97,7 +100,11 @@ fn category(edit line: Fields) -> Text {
     fail refuse("separate categories with spaces, and not with commas")
   }
 
-  if name is "salary" | "salaries" | "subaward" | "subawards" {
+  if name.has(';') {
+    fail refuse("separate categories with spaces, and not with semicolons")
+  }
+
+  if names.outline(name) is "salary" | "salaries" | "subaward" | "subawards" {
     fail refuse("\"{name}\" has its own rules and its own kind of line, so it can't be a category")
   }
 
@@ -134,7 +141,13 @@ fn Reader.read_salary(edit self, edit line: Fields) {
 fn Reader.read_subaward(edit self, edit line: Fields) {
   name = line.word("a subaward's name")
   amount = line.amount()
-  @add_item(edit line, :subaward(names.key(name)), name, amount)
+  key = names.key(name)
+  earlier = @subawards.get_or_insert(names.outline(key), name)
+  if names.key(earlier) != key {
+    fail refuse("\"{name}\" looks like the subaward \"{earlier}\". {look_alike_advice}")
+  }
+
+  @add_item(edit line, :subaward(key), name, amount)
 }
 
 fn Reader.read_cost(edit self, edit line: Fields) {
@@ -161,23 +174,37 @@ fn Reader.add_item(edit self, edit line: Fields, take kind: Kind, take name: Tex
   year.items.push(Item { kind, name, amount, dates })
 }
 
-// A misspelling of an excluded category would earn overhead. Once the eligible categories are
-// listed too, it can be told from a real one.
 fn Reader.check_categories(self) {
   for name in @eligible {
     if @excluded.has(name) { fail refuse("\"{name}\" is both eligible and excluded") }
   }
 
-  if @eligible.is_empty() { return }
+  excluded_by_outline = Map.of(@excluded.keys(), name => (names.outline(name), name))
   for index, year in @years {
     for item in year.items {
-      if item.kind is :cost(name) and not @eligible.has(name) and not @excluded.has(name) {
-        fail refuse(
-          "year {index + 1} has the category \"{name}\", which is neither eligible nor excluded"
-        )
+      :cost(name) = item.kind else continue
+      if @eligible.has(name) or @excluded.has(name) { continue }
+      if @doubt_about(name, excluded_by_outline) is some(doubt) {
+        fail refuse("year {index + 1} has the category \"{name}\", which {doubt}")
       }
     }
   }
+}
+
+// A category that's in neither list earns overhead, so it mustn't be a slip for an excluded one.
+// Unless the eligible ones are listed too, only a slip in punctuation or quoting can be told.
+fn Reader.doubt_about(self, unlisted: Str, excluded_by_outline: Map<Text, Text>) -> Text? {
+  if not @eligible.is_empty() { return "is neither eligible nor excluded" }
+  if excluded_by_outline.get(names.outline(unlisted)) is some(excluded) {
+    return "looks like the excluded \"{excluded}\". {look_alike_advice}"
+  }
+
+  if unlisted.split(' ').all(word => excluded_by_outline.has(names.outline(word))) {
+    return "isn't excluded, though each of its words is. "
+      + "Put it in double quotes in the exclude line, or give it another name"
+  }
+
+  none
 }
 
 pub fn Reader.finish(take self) -> Proposal {

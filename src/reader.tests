@@ -273,3 +273,12 @@ test "names with different words are kept apart" (first: Phrase, second: Phrase)
   expect not is_one_subaward(punctuated(first), punctuated(second))
   expect not is_excluded("other {plain(first)}", plain(second))
 }
+
+test "a category that's plainly different, or is listed as eligible, isn't doubted" {
+  lines = each(
+    "exclude equipment>5k\ncost equipment<5k Scale 900",
+    "exclude equipment\ncost \"equipment repair\" Laser 900",
+    "exclude equipment rent\neligible \"equipment rent\"\ncost \"equipment rent\" Laser 900",
+  )
+  expect refusal(lines) == "accepted"
+}
