@@ -282,3 +282,24 @@ test "a category that's plainly different, or is listed as eligible, isn't doubt
   )
   expect refusal(lines) == "accepted"
 }
+
+test "stray quotes don't pair up, and swallow what's between them" {
+  line = each(
+    "cost travel O'Hare 5,000 # last year's 450",
+    `cost supplies Pipe2" 500 # or the 3" 700`,
+    "exclude children's equipment women's",
+    `exclude "tuition""equipment"`,
+  )
+  expect refusal(line).starts_with("4: a quote isn't closed")
+}
+
+test "a backslash is kept" {
+  expect proposal_of(opening + "\n" + `cost supplies R\D 5`).years[0].items[0].name == `R\D`
+}
+
+test "an exclude line that was pasted from a document is read as it looks, or refused" {
+  expect proposal_of("{opening}\nexclude tuition\u{a0}equipment").policy.excluded.keys()
+    == ["tuition", "equipment"]
+  expect refusal("exclude \u{201c}patient care\u{201d}")
+    == `4: put a name in straight double quotes, as in "Lake State", and not in curly ones`
+}
