@@ -44,5 +44,9 @@
   than two decimal places. A percentage needs its `%`, and has at most four decimal places.
 - So that totals fit in 64 bits, a rate can be at most 1000%, and a budget's amounts can add up to at
   most 1,000,000,000,000,000.00.
+- Any kind of space separates words, even a no-break one. Straight quotes, double or single, count
+  only around a whole word, and are refused elsewhere. So is a word that begins with a curly quote.
+  A backslash is an ordinary character.
+- A `#` that begins a word starts a comment.
 - Lines end with LF or CR LF. Any other line break within a line, such as a lone CR, is refused.
 - Only the first mistake in the input is reported, and no figures are printed.

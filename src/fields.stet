@@ -1,5 +1,4 @@
 // Reads the words of one line, from left to right.
-import shlex
 import unicode
 import ./days { Day, Span }
 import ./money { Amount, Percent }
@@ -17,12 +16,44 @@ pub fn Fields.new(line: Str) -> Fields {
     }
   }
 
-  words = shlex.split(line, skip_comments: true) else fail Mistake {
-    message: `a quote isn't closed. Put a name with an apostrophe in double quotes, as in "O'Hara"`,
+  var words = List<Text>(), rest = unicode.trim(line)
+  while not rest.is_empty() and not rest.starts_with("#") {
+    (word, after) = first_word(rest)
+    words.push(word)
+    rest = unicode.trim(after)
   }
 
   Fields { words }
 }
+
+// Returns the word, and what follows it. Quotes count only around a whole word, so that two
+// apostrophes can't hide what's between them.
+fn first_word(text: Str) -> (Str, Str) {
+  if text[0] is '"' | '\'' {
+    (word, some(after)) = text[1..].cut(text[0]) else fail stray_quote()
+    if after.chars.first() is some(next) and not next.is_space() { fail stray_quote() }
+    return (word, after)
+  }
+
+  if text.chars.first() is some(opening) and is_curly_quote(opening) {
+    fail Mistake {
+      message: `put a name in straight double quotes, as in "Lake State", and not in curly ones`,
+    }
+  }
+
+  (word, after) = unicode.split_prefix_where(text, char => not char.is_space())
+  if word.has('"') or word.has('\'') { fail stray_quote() }
+  (word, after)
+}
+
+fn stray_quote() -> Mistake {
+  Mistake {
+    message: "a quote isn't closed, or is inside a word. "
+      + `Put a name with an apostrophe in double quotes, as in "O'Hara"`,
+  }
+}
+
+fn is_curly_quote(char: Char) -> Bool { char is '\u{2018}'..='\u{201f}' | '\u{ab}' | '\u{bb}' }
 
 fn is_line_break(char: Char) -> Bool {
   char is '\r' | '\u{b}' | '\u{c}' | '\u{85}' | '\u{2028}' | '\u{2029}'
