@@ -80,6 +80,14 @@ test "a change of cap doesn't add a cent to the year" {
   expect sheet.totals().direct + sheet.over_cap() == annual.mul_div(45, 100, :half_up)
 }
 
+// Twelve monthly payments of 18,491.67 come to four cents more than the cap.
+test "a salary that's barely above the cap is charged all that the cap allows" {
+  year = calendar_year(2027, [(:salary(5), "Ada", 221_900.04)])
+  sheet = calculate(with_caps([("2027-01-01", 221_900)]), [year])[0]
+  expect sheet.totals().direct == 11_095
+  expect sheet.over_cap() == 0
+}
+
 test "with no caps at all, a salary is charged in full" {
   expect salary_sheet(sample_policy(), 900_000).totals().eligible == 180_000
 }
