@@ -232,6 +232,13 @@ proof fn days_so_far(annual: Amount, work: Work, year: Span, periods: [Period], 
   if count > 1 { days_so_far(annual, work, year, periods, count - 1) }
 }
 
+spec fn is_barely_capped(item: Item, part: Part, index: Int) -> Bool {
+  item.dates.days_in(part.period.dates) > 0
+    and part.shares.get(index) is some(share)
+    and share.treatment is :capped(_, excess)
+    and excess == 0
+}
+
 proof fn salary_so_far(
   year: Year,
   index: Int,

@@ -109,9 +109,8 @@ spec fn paid_in(part: Part, index: Int) -> Int {
   if part.shares.get(index) is some(share) { share.paid() } else { 0 }
 }
 
-// Over the whole year, a salary is charged at no more than the caps allow, to the nearest cent,
-// however often they change. It's charged exactly that, unless rounding has left a capped part with
-// no excess, which takes a salary that's barely above the cap.
+// Over the whole year, a salary is charged just what the caps allow, to the nearest cent, however
+// often they change.
 spec fn keeps_to_the_caps(year: Year, sheet: YearSheet) -> Bool {
   every index in 0..year.items.size { keeps_line_to_the_caps(year, index, sheet.parts) }
 }
@@ -124,21 +123,11 @@ spec fn keeps_line_to_the_caps(year: Year, index: Int, parts: [Part]) -> Bool {
     allowed_salary(item.amount, part.period) * item.dates.days_in(part.period.dates)
   })
 
-  out_of = 1_000_000 * year.length()
-  (2 * charged - 1) * out_of <= 2 * allowed
-    and (money.is_nearest(charged, allowed, out_of)
-      or any part in parts { is_barely_capped(item, part, index) })
+  money.is_nearest(charged, allowed, 1_000_000 * year.length())
 }
 
 spec fn allowed_salary(annual: Amount, period: Period) -> Int {
   if period.terms.cap is some(cap) { min(annual.units, cap.units) } else { annual.units }
-}
-
-spec fn is_barely_capped(item: Item, part: Part, index: Int) -> Bool {
-  item.dates.days_in(part.period.dates) > 0
-    and part.shares.get(index) is some(share)
-    and share.treatment is :capped(_, excess)
-    and excess == 0
 }
 
 spec fn charged_in(part: Part, index: Int) -> Int {
