@@ -27,10 +27,9 @@
 - Rule 4 is applied to the nearest cent over a line's year. A part may be over by less than
   a cent.
 - Each salary line is capped by itself. One person's lines aren't checked to add up to at most 100%.
-- A person is never charged at more than they're paid. If rounding would do that, for a salary that's
-  barely above the cap, that part is a cent lower, and no other part makes it up.
-- If a salary is above the cap for only some of a year, its running total takes the other parts
-  first. That decides which part gets an odd cent.
+- In no part is a person charged at more than they're paid. That decides which part gets an odd cent:
+  a salary's running total takes the parts within the cap first, and then any where the pay and the
+  capped pay lie between the same two cents. Of those, the earliest are the ones rounded up.
 - Fringe benefits have no rule of their own, and aren't capped. They're entered as a cost.
 - "salary", "subaward" and their plurals can't be categories, since a cost would skip their rules.
   Nor can a category have a comma or a semicolon.

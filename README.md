@@ -87,9 +87,8 @@ and in the modules that it calls, and src/rules.stet defines their terms.
 
 **Salaries.** What's allowed is the lesser of the salary and the cap, times the share of time and of
 the year. Each line is judged by itself, even if one person has several.
-- Over a year, a line is charged no more than what's allowed, rounded once to the nearest cent,
-  however often the cap changes. It's charged exactly that, unless the salary is so near the cap that
-  a capped part's excess comes to 0.00.
+- Over a year, a line is charged exactly what's allowed, rounded once to the nearest cent, however
+  often the cap changes.
 - In each part, it's charged within a cent of what's allowed, and only what's charged is eligible.
 - In a part where the salary is at or under the cap, there's no excess. In any other, the line is
   given the cap that's in force to show.

@@ -86,7 +86,7 @@ spec fn is_step(year: Year, item: Item, periods: [Period], at: Int, share: Share
   if item.kind is :salary(effort) {
     if item.dates.days() > year.length() { return false }
     work = Work { effort, dates: item.dates, year_length: year.length() }
-    is_salary_step(item.amount, work, periods, at, share)
+    is_salary_step(Salary { annual: item.amount, work }, periods, at, share)
   } else {
     dates = periods[at].dates
     share.paid() == spent_through(item, dates.last) - spent_through(item, dates.first - 1)
@@ -97,83 +97,10 @@ spec fn spent_through(item: Item, day: Int) -> Int {
   proration.spent_through(item.amount, item.dates, day).units
 }
 
-spec fn is_salary_step(
-  annual: Amount,
-  work: Work,
-  periods: [Period],
-  at: Int,
-  share: Share,
-) -> Bool {
-  if not (0 <= at < periods.size) { return false }
-  paid = paid_through(annual, work, periods, at + 1) - paid_through(annual, work, periods, at)
-  allowed =
-    allowed_through(annual, work, periods, at + 1) - allowed_through(annual, work, periods, at)
-  may_be_short = work.dates.days_in(periods[at].dates) > 0
-    and share.treatment is :capped(_, excess)
-    and excess == 0
-  share.paid() == paid
-    and share.charged.units <= allowed
-    and (share.charged.units == allowed or may_be_short)
-}
-
-// These three are in salary days.
-spec fn paid_salary_days(annual: Amount, work: Work, periods: [Period]) -> Int {
-  periods.sum(period => annual.units * work.dates.days_in(period.dates))
-}
-
-spec fn allowed_salary_days(annual: Amount, work: Work, periods: [Period]) -> Int {
-  periods.sum(period => allowed_salary(annual, period) * work.dates.days_in(period.dates))
-}
-
-spec fn uncapped_salary_days(annual: Amount, work: Work, periods: [Period]) -> Int {
-  periods.sum(period => {
-    if allowed_salary(annual, period) == annual.units {
-      annual.units * work.dates.days_in(period.dates)
-    } else {
-      0
-    }
-  })
-}
-
-// These two are the cents that the first `count` periods come to.
-spec fn paid_through(annual: Amount, work: Work, periods: [Period], count: Int) -> Int {
-  if not (0 <= count <= periods.size) { return 0 }
-  cents_through(annual, work, periods, count, paid_salary_days(annual, work, periods[..count]))
-}
-
-spec fn allowed_through(annual: Amount, work: Work, periods: [Period], count: Int) -> Int {
-  if not (0 <= count <= periods.size) { return 0 }
-  cents_through(annual, work, periods, count, allowed_salary_days(annual, work, periods[..count]))
-}
-
-// The uncapped periods among them step from 0, and the capped ones from where all of those end.
-spec fn cents_through(
-  annual: Amount,
-  work: Work,
-  periods: [Period],
-  count: Int,
-  salary_days: Int,
-) -> Int {
-  if not (0 <= count <= periods.size) { return 0 }
-  work.cents_for(uncapped_salary_days(annual, work, periods[..count]))
-    + work.cents_for(salary_days + uncapped_salary_days(annual, work, periods[count..]))
-    - work.cents_for(uncapped_salary_days(annual, work, periods))
-}
-
-proof fn one_more_period(annual: Amount, work: Work, periods: [Period], at: Int) {
-  require 0 <= at < periods.size
-
-  spec paid = annual.units * work.dates.days_in(periods[at].dates)
-  spec allowed = allowed_salary(annual, periods[at]) * work.dates.days_in(periods[at].dates)
-  spec uncapped = if allowed_salary(annual, periods[at]) == annual.units { paid } else { 0 }
-  claim paid_salary_days(annual, work, periods[..at + 1])
-    == paid_salary_days(annual, work, periods[..at]) + paid
-  claim allowed_salary_days(annual, work, periods[..at + 1])
-    == allowed_salary_days(annual, work, periods[..at]) + allowed
-  claim uncapped_salary_days(annual, work, periods[..at + 1])
-    == uncapped_salary_days(annual, work, periods[..at]) + uncapped
-  claim uncapped_salary_days(annual, work, periods[at..])
-    == uncapped + uncapped_salary_days(annual, work, periods[at + 1..])
+spec fn is_salary_step(salary: Salary, periods: [Period], at: Int, share: Share) -> Bool {
+  share.paid() == salary.through(:paid, periods, at + 1) - salary.through(:paid, periods, at)
+    and share.charged.units
+      == salary.through(:allowed, periods, at + 1) - salary.through(:allowed, periods, at)
 }
 
 proof fn steps_add_up(year: Year, periods: [Period], sheet: YearSheet) {
@@ -208,8 +135,11 @@ proof fn line_adds_up(year: Year, index: Int, periods: [Period], parts: [Part]) 
   item = year.items[index]
   if item.kind is :salary(effort) {
     work = Work { effort, dates: item.dates, year_length: year.length() }
-    salary_so_far(year, index, work, periods, parts, periods.size)
-    days_so_far(item.amount, work, year.dates, periods, periods.size)
+    salary = Salary { annual: item.amount, work }
+    salary_so_far(year, index, salary, periods, parts, periods.size)
+    days_so_far(salary, year.dates, periods, periods.size)
+    salaries.shares_add_up(salary, :paid, periods)
+    salaries.shares_add_up(salary, :allowed, periods)
   } else {
     cost_so_far(year, index, periods, parts, periods.size)
   }
@@ -224,43 +154,40 @@ proof fn cost_so_far(year: Year, index: Int, periods: [Period], parts: [Part], c
   if count > 1 { cost_so_far(year, index, periods, parts, count - 1) }
 }
 
-proof fn days_so_far(annual: Amount, work: Work, year: Span, periods: [Period], count: Int) {
-  require tiles(periods, year), year.covers(work.dates), 1 <= count <= periods.size
-  claim paid_salary_days(annual, work, periods[..count])
-    == annual.units * work.dates.days_through(periods[count - 1].dates.last)
+proof fn days_so_far(salary: Salary, year: Span, periods: [Period], count: Int) {
+  require tiles(periods, year), year.covers(salary.work.dates), 1 <= count <= periods.size
+  claim periods[..count].sum(period => salary.days_of(:paid, period))
+    == salary.annual.units * salary.work.dates.days_through(periods[count - 1].dates.last)
 
-  if count > 1 { days_so_far(annual, work, year, periods, count - 1) }
-}
-
-spec fn is_barely_capped(item: Item, part: Part, index: Int) -> Bool {
-  item.dates.days_in(part.period.dates) > 0
-    and part.shares.get(index) is some(share)
-    and share.treatment is :capped(_, excess)
-    and excess == 0
+  if count > 1 { days_so_far(salary, year, periods, count - 1) }
 }
 
 proof fn salary_so_far(
   year: Year,
   index: Int,
-  work: Work,
+  salary: Salary,
   periods: [Period],
   parts: [Part],
   count: Int,
 ) {
   require line_takes_steps(year, index, periods, parts), 0 <= count <= periods.size
-  require year.items[index].kind == :salary(work.effort)
-  require work.dates == year.items[index].dates, work.year_length == year.length()
 
   spec item = year.items[index]
-  spec charged = parts[..count].sum(part => charged_in(part, index))
-  spec allowed = allowed_through(item.amount, work, periods, count)
-  claim parts[..count].sum(part => paid_in(part, index))
-    == paid_through(item.amount, work, periods, count)
-  claim charged <= allowed
-  claim charged == allowed or any part in parts { is_barely_capped(item, part, index) }
-  claim allowed_salary_days(item.amount, work, periods[..count]) == parts[..count].sum(part => {
-    allowed_salary(item.amount, part.period) * item.dates.days_in(part.period.dates)
-  })
+  spec work = salary.work
 
-  if count > 0 { salary_so_far(year, index, work, periods, parts, count - 1) }
+  require item.kind == :salary(work.effort), salary.annual == item.amount
+  require work.dates == item.dates, work.year_length == year.length()
+
+  claim parts[..count].sum(part => paid_in(part, index))
+    == salary.through(:paid, periods, count) - salary.through(:paid, periods, 0)
+  claim parts[..count].sum(part => charged_in(part, index))
+    == salary.through(:allowed, periods, count) - salary.through(:allowed, periods, 0)
+  claim periods[..count].sum(period => salary.days_of(:allowed, period))
+    == parts[..count].sum(part => {
+      allowed_salary(item.amount, part.period) * item.dates.days_in(part.period.dates)
+    })
+
+  if count > 0 {
+    salary_so_far(year, index, salary, periods, parts, count - 1)
+  }
 }

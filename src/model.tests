@@ -185,8 +185,16 @@ fn advance(edit total: Int, numerator: Int, denominator: Int) -> Int {
   nearest(total, denominator) - nearest(total - numerator, denominator)
 }
 
-// Returns what's paid on each of the item's days, and for a salary, what the cap allows.
-fn Item.by_day(self, year: Year, caps: [Entry]) -> Map<Int, (Int, Int)> {
+// A salary's days in one part, and their exact amounts.
+data Stint { first: Int, is_capped: Bool, paid: Int = 0, allowed: Int = 0 }
+
+fn Stint.is_barely_capped(self, out_of: Int) -> Bool {
+  @is_capped and @allowed % out_of > 0 and @allowed / out_of == @paid / out_of
+}
+
+// Returns what's paid on each of the item's days, and for a salary, what the cap allows. A salary
+// is entered on its first day in each part.
+fn Item.by_day(self, year: Year, grant: Proposal) -> Map<Int, (Int, Int)> {
   days = List.filled_by(@days.1 - @days.0 + 1, nth => @days.0 + nth)
   var cents = Map<Int, (Int, Int)>(), paid = 0, capped = 0
   :salary(effort, _) = @what else {
@@ -194,12 +202,33 @@ fn Item.by_day(self, year: Year, caps: [Entry]) -> Map<Int, (Int, Int)> {
     return cents
   }
 
-  // The days on which the salary is within the cap are counted first.
+  var stints = List<Stint>()
+  for day in days {
+    if day == @days.0 or grant.ends_a_part(day - 1) {
+      is_capped = @cents > (value_on(grant.caps, day) else @cents)
+      stints.push(Stint { first: day, is_capped })
+    }
+
+    edit stint = stints[stints.size - 1]
+    stint.paid += @cents * effort
+    stint.allowed += min(@cents, value_on(grant.caps, day) else @cents) * effort
+    cents[day] = (0, 0)
+  }
+
+  // The parts within the cap are counted first, then the barely capped ones, and then the rest.
   out_of = 1_000_000 * twelve_months(year.days.0)
-  for day in days.sorted_by(day => @cents > (value_on(caps, day) else @cents)) {
-    allowed = min(@cents, value_on(caps, day) else @cents)
-    cents[day] =
-      (advance(edit paid, @cents * effort, out_of), advance(edit capped, allowed * effort, out_of))
+  for stint in stints.sorted_by(stint => (stint.is_capped, not stint.is_barely_capped(out_of))) {
+    cents[stint.first] =
+      (advance(edit paid, stint.paid, out_of), advance(edit capped, stint.allowed, out_of))
+  }
+
+  // The barely capped ones hand in their odd cents, which go back out to the earliest of them.
+  barely = stints.filter(stint => stint.is_barely_capped(out_of))
+  odd_paid = barely.sum(stint => cents[stint.first].0 - stint.paid / out_of)
+  odd_allowed = barely.sum(stint => cents[stint.first].1 - stint.paid / out_of)
+  for nth, stint in barely {
+    whole = stint.paid / out_of
+    cents[stint.first] = (whole + Int(nth < odd_paid), whole + Int(nth < odd_allowed))
   }
 
   cents
@@ -246,7 +275,7 @@ fn Model.salary(edit self, annual: Int, cap: Int?, worked: Str, tally: Tally) ->
     return (tally.paid, tally.paid)
   }
 
-  cents = min(tally.paid, tally.capped)
+  cents = tally.capped
   charged = written(cents)
   @print("Ada (salary, capped) {written(allowed)} x {worked} {charged} {charged}")
   @print("before the cap {pay} = {paid}")
@@ -339,7 +368,7 @@ fn Model.year(edit self, grant: Proposal, index: Int) {
     if item.what is :subaward(is_lake) { _ = @spent.get_or_insert(partners[Int(is_lake)], 0) }
   }
 
-  by_day = year.items.map(item => item.by_day(year, grant.caps))
+  by_day = year.items.map(item => item.by_day(year, grant))
   var parts = List<Figures>(), part_start = year.days.0
   var tallies = List.filled(year.items.size, Tally {})
   for day in year.days.0..=year.days.1 {

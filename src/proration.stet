@@ -53,7 +53,17 @@ pub fn salary_share(annual: Amount, work: Work, period: Span, before: SalaryDays
   work.pay_for(before + work.salary_days(annual, period)) - work.pay_for(before)
 }
 
-fn Work.pay_for(self, salary_days: SalaryDays) -> Amount {
+// The pay for the work that falls in `period`, rounded down and rounded up.
+pub fn Work.whole_cents(self, annual: Amount, period: Span) -> (Amount, Amount) {
+  claim result.0.units == @cents_below(annual.units * @dates.days_in(period))
+  claim result.1.units == @cents_above(annual.units * @dates.days_in(period))
+
+  exact = @salary_days(annual, period) * @effort.units
+  out_of = money.whole * @year_length
+  (Usd.units(Int(exact / out_of)), Usd.units(Int((exact + out_of - 1) / out_of)))
+}
+
+pub fn Work.pay_for(self, salary_days: SalaryDays) -> Amount {
   require salary_days >= 0
   claim result.units == @cents_for(salary_days)
 
@@ -68,4 +78,12 @@ pub spec fn Work.cents_for(self, salary_days: Int) -> Int {
   claim is_nearest(result, salary_days * @effort.units, 1_000_000 * @year_length)
 
   (2 * salary_days * @effort.units + 1_000_000 * @year_length).floor_div(2_000_000 * @year_length)
+}
+
+pub spec fn Work.cents_below(self, salary_days: Int) -> Int {
+  (salary_days * @effort.units).floor_div(1_000_000 * @year_length)
+}
+
+pub spec fn Work.cents_above(self, salary_days: Int) -> Int {
+  (salary_days * @effort.units + 1_000_000 * @year_length - 1).floor_div(1_000_000 * @year_length)
 }

@@ -6,7 +6,8 @@ import ./budget { Item, Year }
 import ./days { Span }
 import ./money { Amount, Usd }
 import ./policy { Gap, Period, Policy, changes_at_each_division, tiles }
-import ./proration { SalaryDays, Work }
+import ./proration { Work }
+import ./salaries { Salary }
 
 // The rule that decided how much of a share is eligible.
 pub type Treatment =
@@ -234,7 +235,7 @@ fn share_of(
       }
 
       work = Work { effort, dates: item.dates, year_length: year.length() }
-      salary_share(item.amount, work, periods, at)
+      salary_share(Salary { annual: item.amount, work }, periods, at)
     }
     :subaward(key) => {
       threshold = policy.subaward_threshold else fail Gap.no_threshold
@@ -261,51 +262,14 @@ fn lacks_cap(policy: Policy, item: Item, period: Period) -> Bool {
   is_worked and period.terms.cap is none and not policy.caps.entries.is_empty()
 }
 
-// A salary has two running totals for the year, one of what's paid and one of what the caps allow,
-// and a share is the step in each. Both take the periods within the cap first, and then the capped
-// ones. So they agree wherever there's no excess, and each is rounded just once over the year.
-fn salary_share(annual: Amount, work: Work, periods: [Period], at: Size) -> Share {
+fn salary_share(salary: Salary, periods: [Period], at: Size) -> Share {
   require at < periods.size
-  claim is_salary_step(annual, work, periods, at, result)
+  claim is_salary_step(salary, periods, at, result)
 
-  proof one_more_period(annual, work, periods, at)
-  dates = periods[at].dates
-  earlier = periods[..at]
-  cap = exceeded_cap(annual, periods[at]) else {
-    paid = proration.salary_share(annual, work, dates, within_cap(annual, work, earlier))
-    return Share { charged: paid, eligible: paid, treatment: :in_full }
-  }
-
-  later = within_cap(annual, work, periods[at..])
-  paid = proration.salary_share(annual, work, dates, before_caps(annual, work, earlier) + later)
-  allowed = proration.salary_share(cap, work, dates, after_caps(annual, work, earlier) + later)
-
-  // For a salary that's barely above the cap, rounding could make the capped share the larger.
-  charged = min(allowed, paid)
+  proof salaries.allowed_is_at_most_paid(salary, periods, at)
+  paid = salary.share(:paid, periods, at)
+  cap = salary.exceeded_cap(periods[at])
+    else return Share { charged: paid, eligible: paid, treatment: :in_full }
+  charged = salary.share(:allowed, periods, at)
   Share { charged, eligible: charged, treatment: :capped(cap, paid - charged) }
-}
-
-fn exceeded_cap(annual: Amount, period: Period) -> Amount? {
-  if period.terms.cap is some(cap) and annual > cap { cap } else { none }
-}
-
-// These three add up a salary over some periods. The last leaves out those in which it's capped.
-fn before_caps(annual: Amount, work: Work, periods: [Period]) -> SalaryDays {
-  claim result == paid_salary_days(annual, work, periods)
-
-  periods.sum(period => work.salary_days(annual, period.dates))
-}
-
-fn after_caps(annual: Amount, work: Work, periods: [Period]) -> SalaryDays {
-  claim result == allowed_salary_days(annual, work, periods)
-
-  periods.sum(period => work.salary_days(exceeded_cap(annual, period) else annual, period.dates))
-}
-
-fn within_cap(annual: Amount, work: Work, periods: [Period]) -> SalaryDays {
-  claim result == uncapped_salary_days(annual, work, periods)
-
-  periods.sum(period => {
-    if exceeded_cap(annual, period) is none { work.salary_days(annual, period.dates) } else { 0 }
-  })
 }

@@ -88,6 +88,20 @@ test "a salary that's barely above the cap is charged all that the cap allows" {
   expect sheet.over_cap() == 0
 }
 
+test "a barely capped salary loses nothing, however many parts the year has" {
+  var policy = with_caps([("2027-01-01", 221_900)])
+  policy.rates = Schedule<Rate>()
+  for nth in 0..365 {
+    value: Rate = if nth % 2 == 0 { 50 } else { 51 }
+    expect policy.rates.add(Dated { first: day("2027-01-01") + nth, last: none, value })
+  }
+
+  sheet = salary_sheet(policy, 221_901)
+  expect sheet.parts.size == 365
+  expect sheet.totals().direct == 44_380
+  expect sheet.over_cap() == 0.20
+}
+
 test "with no caps at all, a salary is charged in full" {
   expect salary_sheet(sample_policy(), 900_000).totals().eligible == 180_000
 }
