@@ -74,25 +74,7 @@ proof fn step_is_share(salary: Salary, total: Total, periods: [Period], at: Int)
   claim salary.through(total, periods, at + 1) - salary.through(total, periods, at)
     == salary.step(total, periods, at)
 
-  one_more_period(salary, total, periods, at)
   prove salary.low(periods[at]) <= salary.high(periods[at])
-  prove salary.through(total, periods, at + 1) - salary.through(total, periods, at)
-      == salary.step(total, periods, at) by {
-    unfold salary.through(total, periods, at + 1)
-    unfold salary.through(total, periods, at)
-  }
-}
-
-proof fn one_more_period(salary: Salary, total: Total, periods: [Period], at: Int) {
-  require 0 <= at < periods.size
-  claim every turn: Turn {
-    salary.turn_days(total, turn, periods[..at + 1])
-      == salary.turn_days(total, turn, periods[..at])
-        + (if salary.turn_of(periods[at]) == turn { salary.days_of(total, periods[at]) } else { 0 })
-  }
-
-  claim salary.highs(periods[..at + 1]) == salary.highs(periods[..at]) + salary.high(periods[at])
-  claim salary.lows(periods[at..]) == salary.low(periods[at]) + salary.lows(periods[at + 1..])
 }
 
 // The shares start from nothing, and end at the year's total, rounded once.
@@ -103,11 +85,6 @@ pub proof fn shares_add_up(salary: Salary, total: Total, periods: [Period]) {
 
   turns_add_up(salary, total, periods)
   odd_cents_fit(salary, total, periods)
-  prove salary.through(total, periods, 0) == 0 by { unfold salary.through(total, periods, 0) }
-  prove salary.through(total, periods, periods.size)
-      == salary.work.cents_for(periods.sum(period => salary.days_of(total, period))) by {
-    unfold salary.through(total, periods, periods.size)
-  }
 }
 
 proof fn turns_add_up(salary: Salary, total: Total, periods: [Period]) {
@@ -159,6 +136,7 @@ pub proof fn allowed_is_at_most_paid(salary: Salary, periods: [Period], at: Int)
       )
     }
     :capped => {
+      // Neither step can cross the whole cent that lies between them.
       capped_step_is_close(salary, :paid, periods, at)
       capped_step_is_close(salary, :allowed, periods, at)
     }
