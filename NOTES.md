@@ -1,6 +1,15 @@
 # Notes
 
 ## Open questions about the spec
+- **Should the `eligible` list be required?** It's optional. Without it, a misspelled category, or a
+  subaward that's entered as `cost subcontract`, earns overhead in full with no warning. Requiring
+  it would catch those, but every office would have to list all of its categories.
+- **Should subawards be declared before they're used?** They aren't. So "Lake State" in one year and
+  "Lake State University" in the next get an allowance each, with no warning.
+- **Should one person's salary lines be limited to 100% of their time?** They aren't, since a name
+  such as "Postdoc" may stand for several people. So two lines at 100% are charged twice the cap.
+- **Should fringe benefits on salary above the cap be left out too?** They have no rule of their
+  own, and are entered as a cost. Whoever enters them has to work them out on the capped salary.
 - **Is the subaward allowance one for each subaward, or one for all of them?** It's taken as one for
   each subaward, which doesn't renew from year to year. That's how US federal awards work.
 - **Is salary above the cap part of the grant's direct costs?** It's taken not to be. The report
@@ -26,11 +35,10 @@
 - When a rate or a cap with an end date runs out, an earlier one with no end date doesn't come back.
 - Rule 4 is applied to the nearest cent over a line's year. A part may be over by less than
   a cent.
-- Each salary line is capped by itself. One person's lines aren't checked to add up to at most 100%.
+- Each salary line is capped by itself.
 - In no part is a person charged at more than they're paid. That decides which part gets an odd cent:
   a salary's running total takes the parts within the cap first, and then any where the pay and the
   capped pay lie between the same two cents. Of those, the earliest are the ones rounded up.
-- Fringe benefits have no rule of their own, and aren't capped. They're entered as a cost.
 - "salary", "subaward" and their plurals can't be categories, since a cost would skip their rules.
   Nor can a category have a comma or a semicolon.
 - A cost is refused if its category differs from an excluded one only in punctuation or spaces, or
@@ -38,7 +46,8 @@
 - Two subawards whose names differ only in punctuation or spaces are refused.
 - Several `exclude` lines add up to one list, and so do several `eligible` lines.
 - Two separate subawards to one institution need different names, or they share an allowance.
-- If several lines of one subaward fall in the same part, they use its allowance in the order listed.
+- If several lines of one subaward fall in the same part, they use its allowance in the order listed,
+  whatever their dates. That changes no total.
 - An amount may have a `$` and commas between its thousands, and can't be negative or have more
   than two decimal places. A percentage needs its `%`, and has at most four decimal places.
 - So that totals fit in 64 bits, a rate can be at most 1000%, and a budget's amounts can add up to at

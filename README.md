@@ -52,9 +52,9 @@ The files are plain text, and are read as one, so an office can keep its terms i
 | `cost` | A category, a description and an amount. |
 
 A `salary`, `subaward` or `cost` covers its whole year, unless it ends with `on DATE` or
-`from DATE to DATE`. Both ends are included. Put a name in double quotes if it has a space or an
-apostrophe. In categories and in the names of subawards, case and extra spaces don't matter, and nor
-do curly or straight apostrophes, the length of a dash or invisible characters.
+`from DATE to DATE`. Both ends are included. Put a name in straight double quotes if it has a space
+or an apostrophe. In categories and in the names of subawards, case and extra spaces don't matter,
+and nor do curly or straight apostrophes, the length of a dash or invisible characters.
 
 ## The arithmetic
 - A budget year is divided wherever the fiscal year, the rate or the cap changes.
@@ -90,8 +90,8 @@ the year. Each line is judged by itself, even if one person has several.
 - Over a year, a line is charged exactly what's allowed, rounded once to the nearest cent, however
   often the cap changes.
 - In each part, it's charged within a cent of what's allowed, and only what's charged is eligible.
-- In a part where the salary is at or under the cap, there's no excess. In any other, the line is
-  given the cap that's in force to show.
+- In a part where the salary is at or under the cap, there's no excess. In any other, the cap that
+  the line shows is the one in force.
 - What's charged and the excess add up to the person's pay: within a cent in each part, and to the
   nearest cent over the year. A year's salary above the cap is the sum of its lines' excesses.
 
@@ -104,7 +104,9 @@ the year. Each line is judged by itself, even if one person has several.
 ## What's only tested
 The proofs start from the terms and the budget once they've been read, and stop at the figures that
 are handed to the report.
-- Reading the files, matching names, refusing bad lines and the exit codes are tested by examples.
+- Reading the files, refusing bad lines and the exit codes are tested by examples. Splitting a line
+  into words, and matching names, are also tested on generated input. Matching decides which costs
+  are excluded and which lines are one subaward, so the proofs above take both of those as given.
 - Printing the report is tested, along with the sums that it gathers itself: the "All" rows and each
   subaward's totals. On generated budgets, every line of it is compared with a day-by-day model
   (src/model.tests), and so is the day that a refusal names. Column layout rests on examples.
