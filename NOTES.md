@@ -1,21 +1,9 @@
 # Notes
 
 ## Open questions about the spec
-- **Should the `eligible` list be required?** It's optional. Without it, a misspelled category, or a
-  subaward that's entered as `cost subcontract`, earns overhead in full with no warning. Requiring
-  it would catch those, but every office would have to list all of its categories.
-- **Should subawards be declared before they're used?** They aren't. So "Lake State" in one year and
-  "Lake State University" in the next get an allowance each, with no warning.
-- **Should one person's salary lines be limited to 100% of their time?** They aren't, since a name
-  such as "Postdoc" may stand for several people. So two lines at 100% are charged twice the cap.
-- **Should fringe benefits on salary above the cap be left out too?** They have no rule of their
-  own, and are entered as a cost. Whoever enters them has to work them out on the capped salary.
-- **Is the subaward allowance one for each subaward, or one for all of them?** It's taken as one for
-  each subaward, which doesn't renew from year to year. That's how US federal awards work.
-- **Is salary above the cap part of the grant's direct costs?** It's taken not to be. The report
-  shows it apart, as a cost that the university has to cover from other funds.
-- **What if a rate or a cap changes on a day that isn't a fiscal year boundary?** The budget year is
-  divided there too, so that no day is charged on another day's terms.
+- **Should two groups whose names differ only in punctuation be refused, as two subawards are?**
+  They aren't, since groups match as categories do. A salary that names a group with no rate is
+  refused. But a new rate that's entered for "post-doc" doesn't end an open-ended one for "postdoc".
 
 ## Rules that must always hold
 1. When a cost is divided by date, its parts add back up to the cent.
@@ -28,14 +16,44 @@
 5. An excluded cost never earns overhead.
 6. The overhead of a part is its eligible spending times its rate, to the nearest cent.
 7. A line that can't be understood is refused. It's never skipped or guessed at.
+8. Fringe is charged only on salary that's charged, at its own group's rate for those days. Fringe
+   on the excess is never charged, and never earns overhead.
+9. Naming a group never changes what a salary, a cost or a subaward is charged over its year.
+10. If no salary names a group, the report has no fringe rows, table or columns, and the terms'
+    fringe rates change nothing in it.
 
 ## Other rules
+The owner has decided these:
+- The `eligible` list is optional. Without it, a misspelled category earns overhead in full.
+- Subawards aren't declared, so "Lake State" and "Lake State University" are two subawards.
+- Each salary line is judged by itself, since "Postdoc" may be several people. So one name's lines
+  may add up to more than 100%, and each has the whole cap.
+- Each subaward has one allowance, which doesn't renew from year to year.
+- Salary above the cap is no direct cost.
+- A year is divided where a rate or a cap changes, even if that's no fiscal year boundary.
+
+Fringe:
+- A `fringe` line gives a group's rate, from 0% to 100%, dated as a `rate` is. Dates can't overlap
+  within one group. A salary has fringe only if it names a group.
+- Groups' names match and print as categories do. The words and the punctuation that a category
+  can't have are allowed in a group's name, and excluding a group's name excludes no fringe.
+- Every day of a salary that names a group needs a rate for it. The refusal names the group, and the
+  earliest day on which any of its lines has none.
+- A year is divided wherever the rate of a group that it names changes, starts or runs out, even on
+  days when nobody in that group is paid. Overhead is rounded in each part, so that can move it.
+- In each part, fringe is the charged salary times the rate, to the nearest cent, with halves going
+  up. It's a direct cost. The fringe on the excess is rounded the same way, and is only shown.
+- Its category is `fringe`, which is checked against the `exclude` and `eligible` lists as a cost's
+  is. A `cost fringe` line is charged as well, and is left out of the table of salary and fringe.
+- That table has a row for every salary line, with or without a group. It, and the fringe columns of
+  the table of salary above the cap, appear only if some salary names a group.
+
+The rest:
 - A fiscal year is named for the calendar year in which it ends, and can't start on February 29.
 - There may be gaps between budget years, but no overlaps. A year's lines have to be in its file.
 - When a rate or a cap with an end date runs out, an earlier one with no end date doesn't come back.
 - Rule 4 is applied to the nearest cent over a line's year. A part may be over by less than
   a cent.
-- Each salary line is capped by itself.
 - In no part is a person charged at more than they're paid. That decides which part gets an odd cent:
   a salary's running total takes the parts within the cap first, and then any where the pay and the
   capped pay lie between the same two cents. Of those, the earliest are the ones rounded up.
@@ -51,7 +69,7 @@
 - An amount may have a `$` and commas between its thousands, and can't be negative or have more
   than two decimal places. A percentage needs its `%`, and has at most four decimal places.
 - So that totals fit in 64 bits, a rate can be at most 1000%, and a budget's amounts can add up to at
-  most 1,000,000,000,000,000.00.
+  most 1,000,000,000,000,000.00. Fringe that's worked out from a salary doesn't count toward that.
 - Any kind of space separates words, even a no-break one. Straight quotes, double or single, count
   only around a whole word, and are refused elsewhere. So is a word that begins with a curly quote.
   A backslash is an ordinary character.
