@@ -8,6 +8,7 @@ pub const max_amount: Usd = 1_000_000_000_000_000
 pub type Rate = Percent where 0 <= it <= 1000
 
 pub type Effort = Percent where 0 <= it <= 100  // a person's share of time on the project
+pub type FringeRate = Percent where 0 <= it <= 100
 pub type Amount = Usd where 0 <= it <= max_amount
 
 // 100%, in a Percent's units.

@@ -1,6 +1,6 @@
 // What the university and the sponsor have agreed, and how that divides a budget year.
 import ./days { Day, FiscalStart, Span }
-import ./money { Amount, Rate }
+import ./money { Amount, FringeRate, Rate }
 import ./schedule { Schedule }
 
 pub data Policy {
@@ -9,6 +9,7 @@ pub data Policy {
   caps: Schedule<Amount> = Schedule<Amount>(),  // If it's empty, the sponsor has no salary cap.
   excluded: Set<Text> = Set(),                  // These categories earn no overhead.
   subaward_threshold: Amount? = none,
+  fringe_rates: Map<Text, Schedule<FringeRate>> = Map(),  // for each group of employees
 }
 
 // What applies on one day.
@@ -33,6 +34,10 @@ pub fn Policy.terms_on(self, day: Day) -> Terms? {
     rate: try @rates.on(day),
     cap: @caps.on(day),
   }
+}
+
+pub fn Policy.fringe_rate(self, group: Str, day: Day) -> FringeRate? {
+  (try @fringe_rates.get(group)).on(day)
 }
 
 // Whether the periods run from the year's first day to its last, with no gap and no overlap.

@@ -2,7 +2,7 @@
 import ./budget { Item, Kind, Year }
 import ./days { FiscalStart, Span }
 import ./fields { Fields, Mistake }
-import ./money { Amount, Effort, Rate }
+import ./money { Amount, Effort, FringeRate, Rate }
 import ./names
 import ./policy { Policy }
 import ./schedule { Dated, Schedule }
@@ -16,6 +16,7 @@ pub type Reader {
   fiscal_start: FiscalStart? = none,
   rates: Schedule<Rate> = Schedule<Rate>(),
   caps: Schedule<Amount> = Schedule<Amount>(),
+  fringe_rates: Map<Text, Schedule<FringeRate>> = Map(),
   excluded: Set<Text> = Set(),
   eligible: Set<Text> = Set(),
   subaward_threshold: Amount? = none,
@@ -44,13 +45,14 @@ fn Reader.read_line(edit self, text: Str) {
   var line = Fields(text)
   if line.is_done() { return }
 
-  wanted = "fiscal-year-starts, rate, salary-cap, "
+  wanted = "fiscal-year-starts, rate, salary-cap, fringe, "
     + "subaward-threshold, exclude, eligible, year, salary, subaward or cost"
   keyword = line.word(wanted)
   match keyword {
     "fiscal-year-starts" => @read_fiscal_start(edit line)
     "rate" => @read_rate(edit line)
     "salary-cap" => @read_cap(edit line)
+    "fringe" => @read_fringe_rate(edit line)
     "subaward-threshold" => @read_threshold(edit line)
     "exclude" => @excluded.extend(categories(edit line))
     "eligible" => @eligible.extend(categories(edit line))
@@ -87,6 +89,18 @@ fn Reader.read_cap(edit self, edit line: Fields) {
     fail refuse("this cap's dates overlap another cap's")
   }
 }
+
+fn Reader.read_fringe_rate(edit self, edit line: Fields) {
+  group = group_name(edit line)
+  value = FringeRate.of(line.percent()) else fail refuse("a fringe rate can't be above 100%")
+  (first, last) = line.open_span()
+  edit rates = @fringe_rates.get_or_insert(group, Schedule<FringeRate>())
+  if not rates.add(Dated { first, last, value }) {
+    fail refuse("this fringe rate's dates overlap another's for \"{group}\"")
+  }
+}
+
+fn group_name(edit line: Fields) -> Text { names.key(line.word("a group of employees")) }
 
 fn Reader.read_threshold(edit self, edit line: Fields) {
   if @subaward_threshold is not none { fail refuse("the subaward threshold was already given") }
@@ -218,6 +232,7 @@ pub fn Reader.finish(take self) -> Proposal {
       caps: take @caps,
       excluded: take @excluded,
       subaward_threshold: @subaward_threshold,
+      fringe_rates: take @fringe_rates,
     },
     years: take @years,
   }

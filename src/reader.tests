@@ -303,3 +303,28 @@ test "an exclude line that was pasted from a document is read as it looks, or re
   expect refusal("exclude \u{201c}patient care\u{201d}")
     == `4: put a name in straight double quotes, as in "Lake State", and not in curly ones`
 }
+
+test "each group has its own fringe rates, which may come anywhere" {
+  policy = proposal_of("""
+    fringe "Research  Staff" 25% from 2026-07-01
+    {opening}
+    fringe student 0% from 2026-07-01 to 2027-06-30
+    cost travel Trip 5
+    fringe "research staff" 100% from 2027-07-01
+    """).policy
+  expect policy.fringe_rate("research staff", day("2026-06-30")) is none
+  expect policy.fringe_rate("research staff", day("2027-06-30")) == 25
+  expect policy.fringe_rate("research staff", day("2027-07-01")) == 100
+  expect policy.fringe_rate("student", day("2027-06-30")) == 0
+  expect policy.fringe_rate("student", day("2027-07-01")) is none
+  expect policy.fringe_rate("faculty", day("2027-07-01")) is none
+}
+
+test "a fringe rate that's malformed, too high or overlapping is refused" {
+  expect refusal("fringe") == "4: expected a group of employees, but the line ends"
+  expect refusal("fringe 30% from 2027-01-01").starts_with("4: expected a percentage")
+  expect refusal("fringe staff 30%") == `4: expected "from" and a date, but the line ends`
+  expect refusal("fringe staff 100.0001% from 2027-01-01") == "4: a fringe rate can't be above 100%"
+  expect refusal("fringe staff 30% from 2026-07-01 to 2027-06-30\nfringe Staff 32% from 2027-06-30")
+    == `5: this fringe rate's dates overlap another's for "staff"`
+}
