@@ -2,8 +2,9 @@
 import ./days { Span, YearLength }
 import ./money { Amount, Effort }
 
-// Lines with the same `key` belong to one subaward, whatever years they're in.
-pub type Kind = cost(category: Text) | salary(effort: Effort) | subaward(key: Text)
+// A salary with no `group` has no fringe. Lines with the same `key` belong to one subaward,
+// whatever years they're in.
+pub type Kind = cost(category: Text) | salary(effort: Effort, group: Text?) | subaward(key: Text)
 
 // One line of the budget. A salary's amount is a full year's pay at full time. Any other amount is
 // spread evenly over the dates.
@@ -15,3 +16,13 @@ pub data Year { dates: Span, items: List<Item> }
 
 // The days in twelve months, even if this budget year is shorter.
 pub fn Year.length(self) -> YearLength { days.year_length(@dates.first) }
+
+// The groups that this year's salaries name, each just once.
+pub fn Year.groups(self) -> Set<Text> {
+  var groups = Set<Text>()
+  for item in @items {
+    if item.kind is :salary(_, some(group)) { groups.add(group) }
+  }
+
+  groups
+}

@@ -73,7 +73,7 @@ pub fn unexpected(wanted: Str, found: Str) -> Mistake {
 }
 
 // Takes the next word only if it's this one.
-fn Fields.accept(edit self, keyword: Str) -> Bool {
+pub fn Fields.accept(edit self, keyword: Str) -> Bool {
   is_next = @words.get(@at) == keyword
   if is_next { @at += 1 }
   is_next

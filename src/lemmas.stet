@@ -4,7 +4,7 @@ part of worksheet
 spec fn can_price(policy: Policy, item: Item, period: Period) -> Bool {
   match item.kind {
     :cost(_) => true
-    :salary(_) => {
+    :salary(_, _) => {
       policy.caps.entries.is_empty()
         or item.dates.days_in(period.dates) == 0
         or period.terms.cap is not none
@@ -83,7 +83,7 @@ spec fn is_part_step(year: Year, periods: [Period], at: Int, part: Part) -> Bool
 
 spec fn is_step(year: Year, item: Item, periods: [Period], at: Int, share: Share) -> Bool {
   if not (0 <= at < periods.size) { return false }
-  if item.kind is :salary(effort) {
+  if item.kind is :salary(effort, _) {
     if item.dates.days() > year.length() { return false }
     work = Work { effort, dates: item.dates, year_length: year.length() }
     is_salary_step(Salary { annual: item.amount, work }, periods, at, share)
@@ -133,7 +133,7 @@ proof fn line_adds_up(year: Year, index: Int, periods: [Period], parts: [Part]) 
   claim keeps_line_to_the_caps(year, index, parts)
 
   item = year.items[index]
-  if item.kind is :salary(effort) {
+  if item.kind is :salary(effort, _) {
     work = Work { effort, dates: item.dates, year_length: year.length() }
     salary = Salary { annual: item.amount, work }
     salary_so_far(year, index, salary, periods, parts, periods.size)
@@ -147,7 +147,7 @@ proof fn line_adds_up(year: Year, index: Int, periods: [Period], parts: [Part]) 
 
 proof fn cost_so_far(year: Year, index: Int, periods: [Period], parts: [Part], count: Int) {
   require tiles(periods, year.dates), line_takes_steps(year, index, periods, parts)
-  require 1 <= count <= periods.size, year.items[index].kind is not :salary(_)
+  require 1 <= count <= periods.size, year.items[index].kind is not :salary(_, _)
   claim parts[..count].sum(part => paid_in(part, index))
     == spent_through(year.items[index], periods[count - 1].dates.last)
 
@@ -175,7 +175,7 @@ proof fn salary_so_far(
   spec item = year.items[index]
   spec work = salary.work
 
-  require item.kind == :salary(work.effort), salary.annual == item.amount
+  require item.kind is :salary(effort, _) and effort == work.effort, salary.annual == item.amount
   require work.dates == item.dates, work.year_length == year.length()
 
   claim parts[..count].sum(part => paid_in(part, index))

@@ -40,6 +40,10 @@ pub fn Policy.fringe_rate(self, group: Str, day: Day) -> FringeRate? {
   (try @fringe_rates.get(group)).on(day)
 }
 
+fn Policy.changes_fringe_after(self, groups: Set<Text>, day: Day) -> Bool {
+  groups.any(group => @fringe_rate(group, day + 1) != @fringe_rate(group, day))
+}
+
 // Whether the periods run from the year's first day to its last, with no gap and no overlap.
 pub spec fn tiles(periods: [Period], year: Span) -> Bool {
   periods.size > 0
@@ -52,19 +56,37 @@ pub spec fn Policy.governs(self, period: Period) -> Bool {
   every day in period.dates.first..=period.dates.last { @terms_on(day) == period.terms }
 }
 
-// Each part's overhead is rounded, so a needless division could move the year's total.
-pub spec fn changes_at_each_division(periods: [Period]) -> Bool {
-  every at in 1..periods.size { periods[at].terms != periods[at - 1].terms }
+pub spec fn Policy.has_one_fringe_rate(self, group: Str, dates: Span) -> Bool {
+  every day in dates.first..=dates.last {
+    @fringe_rate(group, day) == @fringe_rate(group, dates.first)
+  }
 }
 
-// Divides the year wherever its terms change, and nowhere else.
-pub fn Policy.divide(self, year: Span) -> List<Period> {
+// Each part's overhead is rounded, so a needless division could move the year's total.
+pub spec fn Policy.changes_at_each_division(self, groups: Set<Text>, periods: [Period]) -> Bool {
+  every at in 1..periods.size {
+    periods[at].terms != periods[at - 1].terms or any group in groups {
+      @fringe_rate(group, periods[at].dates.first)
+        != @fringe_rate(group, periods[at - 1].dates.last)
+    }
+  }
+}
+
+// Divides the year wherever its terms or the fringe rate of one of these groups change, and nowhere
+// else.
+pub fn Policy.divide(self, year: Span, groups: Set<Text>) -> List<Period> {
   claim fails == any day in year.first..=year.last { @terms_on(day) is none }
   claim if succeeds {
     tiles(result, year) and every period in result { @governs(period) }
   }
 
-  claim if succeeds { changes_at_each_division(result) }
+  claim if succeeds {
+    every period in result {
+      every group in groups { @has_one_fringe_rate(group, period.dates) }
+    }
+  }
+
+  claim if succeeds { @changes_at_each_division(groups, result) }
   claim if succeeds {
     every period in result { year.covers(period.dates) }
   }
@@ -75,7 +97,7 @@ pub fn Policy.divide(self, year: Span) -> List<Period> {
     invariant every earlier in first..day { @terms_on(earlier) == @terms_on(day) }
 
     terms = @terms_on(day) else fail Gap.no_rate(day)
-    if day == year.last or @terms_on(day + 1) != terms {
+    if day == year.last or @terms_on(day + 1) != terms or @changes_fringe_after(groups, day) {
       periods.push(Period { dates: Span { first, last: day }, terms })
       if day < year.last { first = day + 1 }
     }

@@ -10,8 +10,8 @@ fn july_policy(rates: [(Str, Rate)]) -> Policy {
   policy
 }
 
-fn outline(policy: Policy, first: Str, last: Str) -> List<Text> {
-  policy.divide(span(first, last)).map(period => {
+fn outline(policy: Policy, first: Str, last: Str, groups: Set<Text> = Set()) -> List<Text> {
+  policy.divide(span(first, last), groups).map(period => {
     "FY{period.terms.fiscal_year} {period.dates} {money.percent(period.terms.rate)}"
   })
 }
@@ -36,9 +36,8 @@ test "a year is also divided where only the rate changes" {
 }
 
 test "a day with no rate is refused" {
-  expect july_policy([("2027-01-02", 50)]).divide(span("2027-01-01", "2027-12-31")) fails :no_rate(
-    20_819
-  )
+  policy = july_policy([("2027-01-02", 50)])
+  expect policy.divide(span("2027-01-01", "2027-12-31"), Set()) fails :no_rate(20_819)
 }
 
 test "a year is divided where the salary cap changes" {
@@ -46,4 +45,26 @@ test "a year is divided where the salary cap changes" {
   expect policy.caps.add(Dated { first: day("2028-01-01"), last: none, value: 200_000 })
   expect outline(policy, "2027-07-01", "2028-06-30")
     == ["FY2028 2027-07-01 to 2027-12-31 50%", "FY2028 2028-01-01 to 2028-06-30 50%"]
+}
+
+test "a year is divided where a named group's fringe rate starts, changes or runs out" {
+  var policy = july_policy([("2020-07-01", 50)])
+  rates: [(Text, Str, Day?, FringeRate)] = [
+    ("staff", "2027-08-01", none, 25),
+    ("staff", "2027-10-01", none, 25),
+    ("staff", "2028-01-01", day("2028-05-31"), 27),
+    ("student", "2028-03-01", none, 8),
+  ]
+  for (group, first, last, value) in rates {
+    edit schedule = policy.fringe_rates.get_or_insert(group, Schedule<FringeRate>())
+    expect schedule.add(Dated { first: day(first), last, value })
+  }
+
+  expect outline(policy, "2027-07-01", "2028-06-30") == ["FY2028 2027-07-01 to 2028-06-30 50%"]
+  expect outline(policy, "2027-07-01", "2028-06-30", Set.of(["faculty", "staff"])) == [
+    "FY2028 2027-07-01 to 2027-07-31 50%",
+    "FY2028 2027-08-01 to 2027-12-31 50%",
+    "FY2028 2028-01-01 to 2028-05-31 50%",
+    "FY2028 2028-06-01 to 2028-06-30 50%",
+  ]
 }

@@ -149,7 +149,8 @@ fn Reader.read_salary(edit self, edit line: Fields) {
   name = line.word("a person's name")
   annual = line.amount()
   effort = Effort.of(line.percent()) else fail refuse("a share of time can't be above 100%")
-  @add_item(edit line, :salary(effort), name, annual)
+  group: Text? = if line.accept("fringe") { group_name(edit line) } else { none }
+  @add_item(edit line, :salary(effort, group), name, annual)
 }
 
 fn Reader.read_subaward(edit self, edit line: Fields) {

@@ -99,7 +99,7 @@ test "salaries and caps" {
   proposal =
     proposal_of("{opening}\nsalary-cap 200,000 from 2027-01-01\nsalary Ada 250,000 8.3333%")
   expect proposal.policy.caps.on(day("2027-01-01")) == 200_000
-  expect proposal.years[0].items[0].kind == :salary(8.3333)
+  expect proposal.years[0].items[0].kind == :salary(8.3333, none)
   expect refusal("salary Ada 250,000 100.0001%") == "4: a share of time can't be above 100%"
   expect refusal("salary-cap 1 from 2027-01-01\nsalary-cap 2 from 2027-01-01")
     == "5: this cap's dates overlap another cap's"
@@ -327,4 +327,24 @@ test "a fringe rate that's malformed, too high or overlapping is refused" {
   expect refusal("fringe staff 100.0001% from 2027-01-01") == "4: a fringe rate can't be above 100%"
   expect refusal("fringe staff 30% from 2026-07-01 to 2027-06-30\nfringe Staff 32% from 2027-06-30")
     == `5: this fringe rate's dates overlap another's for "staff"`
+}
+
+test "a salary may name a group, after its share of time and before its dates" {
+  item = proposal_of("{opening}\nsalary Ada 5 20% fringe Faculty on 2027-03-04").years[0].items[0]
+  expect item.kind == :salary(20, "faculty")
+  expect item.dates == span("2027-03-04", "2027-03-04")
+  expect refusal("salary Ada 5 20% fringe") == "4: expected a group of employees, but the line ends"
+  expect refusal("salary Ada 5 20% on 2027-03-04 fringe faculty")
+    == `4: expected the end of the line, but found "fringe"`
+  line = each("salary Ada 5 20% fringe staff", "cost travel Trip 5", "subaward Lake 5")
+  expect refusal("{line} fringe faculty") == `4: expected "from" and a date, but found "fringe"`
+}
+
+test "groups that read the same are the same" (strokes: Strokes) {
+  proposal = proposal_of("""
+    {opening}
+    fringe "{pasted_name(strokes)}" 30% from 2027-01-01
+    salary Ada 5 20% fringe "{typed_name(strokes)}"
+    """)
+  expect proposal.years[0].groups() == Set.of(proposal.policy.fringe_rates.keys())
 }

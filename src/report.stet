@@ -91,7 +91,8 @@ fn share_rows(year: Year, item: Item, period: Period, share: Share) -> List<Row>
       [share_row(item, "{category}, excluded", spread, share)]
     }
     :cost(category) => [share_row(item, category, spread, share)]
-    :salary(effort) => salary_rows(item, prorated(percent(effort), day_count, year.length()), share)
+    :salary(effort, _) =>
+      salary_rows(item, prorated(percent(effort), day_count, year.length()), share)
     :subaward(_) => subaward_rows(item, spread, share)
   }
 }

@@ -3,9 +3,11 @@ part of worksheet
 
 spec fn is_right_year(policy: Policy, year: Year, sheet: YearSheet) -> Bool {
   periods = sheet.parts.map(part => part.period)
-  tiles(periods, year.dates) and changes_at_each_division(periods) and every part in sheet.parts {
-    policy.governs(part.period) and is_right_part(policy, year, part)
-  }
+  tiles(periods, year.dates)
+    and policy.changes_at_each_division(year.groups(), periods)
+    and every part in sheet.parts {
+      policy.governs(part.period) and is_right_part(policy, year, part)
+    }
 }
 
 spec fn is_right_part(policy: Policy, year: Year, part: Part) -> Bool {
@@ -45,7 +47,7 @@ spec fn is_right_share(
           share.treatment is :in_full and share.eligible == share.charged
         }
     }
-    :salary(effort) => {
+    :salary(effort, _) => {
       share.eligible == share.charged
         and shows_its_cap(item.amount, period.terms.cap, share.treatment)
         and proration.is_within_a_cent(
@@ -88,7 +90,7 @@ spec fn adds_back_up(year: Year, sheet: YearSheet) -> Bool {
 }
 
 spec fn is_whole_amount(year: Year, item: Item, cents: Int) -> Bool {
-  if item.kind is :salary(effort) {
+  if item.kind is :salary(effort, _) {
     money.is_nearest(
       cents,
       item.amount.units * effort.units * item.dates.days(),
@@ -117,7 +119,7 @@ spec fn keeps_to_the_caps(year: Year, sheet: YearSheet) -> Bool {
 
 spec fn keeps_line_to_the_caps(year: Year, index: Int, parts: [Part]) -> Bool {
   some(item) = year.items.get(index) else return true
-  :salary(effort) = item.kind else return true
+  :salary(effort, _) = item.kind else return true
   charged = parts.sum(part => charged_in(part, index))
   allowed = effort.units * parts.sum(part => {
     allowed_salary(item.amount, part.period) * item.dates.days_in(part.period.dates)
@@ -220,7 +222,7 @@ spec fn is_covered(policy: Policy, year: Year) -> Bool {
 spec fn has_terms_for(policy: Policy, item: Item) -> Bool {
   match item.kind {
     :cost(_) => true
-    :salary(_) => {
+    :salary(_, _) => {
       policy.caps.entries.is_empty()
         or every day in item.dates.first..=item.dates.last { policy.caps.on(day) is not none }
     }

@@ -5,7 +5,7 @@ import ./allowances { Allowances }
 import ./budget { Item, Year }
 import ./days { Span }
 import ./money { Amount, Usd }
-import ./policy { Gap, Period, Policy, changes_at_each_division, tiles }
+import ./policy { Gap, Period, Policy, tiles }
 import ./proration { Work }
 import ./salaries { Salary }
 
@@ -150,7 +150,7 @@ fn calculate_year(policy: Policy, year: Year, edit allowances: Allowances) -> Ye
     }
   }
 
-  periods = policy.divide(year.dates)
+  periods = policy.divide(year.dates, year.groups())
   var parts = List<Part>()
   for at, period in periods {
     invariant parts.size == at and every done in 0..at { parts[done].period == periods[done] }
@@ -229,7 +229,7 @@ fn share_of(
   period = periods[at]
   match item.kind {
     :cost(category) => cost_share(item, period, policy.excluded.has(category))
-    :salary(effort) => {
+    :salary(effort, _) => {
       if lacks_cap(policy, item, period) {
         fail Gap.no_cap(max(item.dates.first, period.dates.first))
       }

@@ -47,7 +47,7 @@ fn with_caps(caps: [(Str, Amount)]) -> Policy {
 }
 
 fn salary_sheet(policy: Policy, annual: Amount) -> YearSheet {
-  calculate(policy, [calendar_year(2027, [(:salary(20), "Ada", annual)])])[0]
+  calculate(policy, [calendar_year(2027, [(:salary(20, none), "Ada", annual)])])[0]
 }
 
 test "a salary is charged at the cap times the effort, and the excess earns nothing" {
@@ -74,7 +74,11 @@ test "a change of cap doesn't add a cent to the year" {
   (annual, allowed) = each((Usd(250_000), Usd(102_365.75)), (Usd(228_000), Usd(101_919.45)))
   policy = with_caps([("2026-01-01", 225_000), ("2027-01-01", 230_000)])
   dates = span("2026-07-01", "2027-06-30")
-  year = Year { dates, items: [Item { kind: :salary(45), name: "Ada", amount: annual, dates }] }
+  year = Year {
+    dates,
+    items: [Item { kind: :salary(45, none), name: "Ada", amount: annual, dates }],
+  }
+
   sheet = calculate(policy, [year])[0]
   expect sheet.totals().direct == allowed
   expect sheet.totals().direct + sheet.over_cap() == annual.mul_div(45, 100, :half_up)
@@ -82,7 +86,7 @@ test "a change of cap doesn't add a cent to the year" {
 
 // Twelve monthly payments of 18,491.67 come to four cents more than the cap.
 test "a salary that's barely above the cap is charged all that the cap allows" {
-  year = calendar_year(2027, [(:salary(5), "Ada", 221_900.04)])
+  year = calendar_year(2027, [(:salary(5, none), "Ada", 221_900.04)])
   sheet = calculate(with_caps([("2027-01-01", 221_900)]), [year])[0]
   expect sheet.totals().direct == 11_095
   expect sheet.over_cap() == 0
