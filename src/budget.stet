@@ -6,6 +6,8 @@ import ./money { Amount, Effort }
 // whatever years they're in.
 pub type Kind = cost(category: Text) | salary(effort: Effort, group: Text?) | subaward(key: Text)
 
+pub const fringe_category = "fringe"
+
 // One line of the budget. A salary's amount is a full year's pay at full time. Any other amount is
 // spread evenly over the dates.
 pub data Item { kind: Kind, name: Text, amount: Amount, dates: Span }

@@ -34,6 +34,9 @@ fn run(options: Options) {
     fail Failure.invalid(match gap {
       :no_rate(day) => "no rate covers {days.date(day)}"
       :no_cap(day) => "no salary cap covers {days.date(day)}, when a salary is charged"
+      :no_fringe_rate(group, day) => {
+        "no fringe rate for \"{group}\" covers {days.date(day)}, when a salary names that group"
+      }
       :no_threshold => "there's a subaward, but no \"subaward-threshold\" line"
     })
   }

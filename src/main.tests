@@ -34,6 +34,8 @@ test "a mistake in the input exits with 1, and prints no figures" with scenarios
     expect run_budget("year from 2026-06-30 to 2026-12-31") == refused("no rate covers 2026-06-30")
     expect run_budget("year from 2026-07-01 to 2026-12-31\nsalary Ada 1 5% on 2026-08-01")
       == refused("no salary cap covers 2026-08-01, when a salary is charged")
+    expect run_budget("eligible fringe\nyear on 2027-01-01\nsalary Ada 1 5% fringe Deans")
+      == refused(`no fringe rate for "deans" covers 2027-01-01, when a salary names that group`)
     write_file("bare", "fiscal-year-starts 07-01\nrate 50% from 2020-01-01")
     expect run_command("bare budget")
       == refused(`there's a subaward, but no "subaward-threshold" line`)
@@ -53,6 +55,23 @@ test "a subaward that's spelled two ways has one total and one allowance" with s
       subaward "LAKE  STATE" 20,000
       """)
     expect outcome.stdout.contains("Eligible\nLake State  40,000.00  25,000.00\n\n")
+  })
+}
+
+test "fringe comes after its salary's rows" with scenarios {
+  with_tool(() => {
+    outcome = run_budget("""
+      exclude fringe
+      fringe Deans 30% from 2027-01-01
+      year on 2027-01-01
+      salary Ada 365,000 100% fringe DEANS
+      """)
+    expect outcome.stdout.lines().map(line => line.words().list().join(" ")).join("\n").contains("""
+      excess, not charged 1,000.00 - 616.44 = 383.56
+      Ada (fringe, deans, excluded) 616.44 x 30% 184.93 0.00
+      on the excess, not charged 383.56 x 30% = 115.07
+      Direct costs 801.37 616.44
+      """)
   })
 }
 

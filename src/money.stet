@@ -10,6 +10,7 @@ pub type Rate = Percent where 0 <= it <= 1000
 pub type Effort = Percent where 0 <= it <= 100  // a person's share of time on the project
 pub type FringeRate = Percent where 0 <= it <= 100
 pub type Amount = Usd where 0 <= it <= max_amount
+pub type Spending = Usd where 0 <= it <= 2 * max_amount  // Fringe can double the budget's amounts.
 
 // 100%, in a Percent's units.
 pub const whole = 1_000_000
@@ -19,10 +20,16 @@ pub spec fn is_nearest(rounded: Int, numerator: Int, denominator: Int) -> Bool {
   (2 * rounded - 1) * denominator <= 2 * numerator < (2 * rounded + 1) * denominator
 }
 
-pub fn overhead(eligible: Amount, rate: Rate) -> Usd {
+pub fn overhead(eligible: Spending, rate: Rate) -> Usd {
   claim is_nearest(result.units, eligible.units * rate.units, 1_000_000)
 
-  eligible.mul_div(rate.units, whole, :half_up) else panic("ten times an Amount fits in a Usd")
+  eligible.mul_div(rate.units, whole, :half_up) else panic("ten times any Spending fits in a Usd")
+}
+
+pub fn fringe(salary: Amount, rate: FringeRate) -> Amount {
+  claim is_nearest(result.units, salary.units * rate.units, 1_000_000)
+
+  salary.mul_div(rate.units, whole, :half_up) else panic("fringe is at most the salary")
 }
 
 // Reads 1234.5, 1,234.50 or $1,234.50. A comma anywhere else is refused, since it may have been

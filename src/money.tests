@@ -2,6 +2,11 @@ expect overhead(100_000, 54.5) == 54_500
 expect overhead(0.01, 50) == 0.01
 expect overhead(0.01, 49.9999) == 0
 expect overhead(max_amount, 1000) == 10_000_000_000_000_000
+expect overhead(2 * max_amount, 1000) == 20_000_000_000_000_000
+
+expect fringe(3000.10, 5) == 150.01
+expect fringe(0.01, 49.9999) == 0
+expect fringe(max_amount, 100) == max_amount
 
 test "an amount may have a dollar sign and commas" {
   expect parse_amount(each("1234.5", "1,234.50", "$1,234.50", "$1234.50")) == 1234.50

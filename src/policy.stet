@@ -19,7 +19,7 @@ pub data Terms { fiscal_year: Int, rate: Rate, cap: Amount? }
 pub data Period { dates: Span, terms: Terms }
 
 // Something that the budget needs, and that the policy says nothing about.
-pub type Gap = no_rate(Day) | no_cap(Day) | no_threshold
+pub type Gap = no_rate(Day) | no_cap(Day) | no_fringe_rate(group: Text, Day) | no_threshold
 
 pub fn Policy.terms_on(self, day: Day) -> Terms? {
   claim (result is none) == (@rates.on(day) is none)

@@ -197,7 +197,12 @@ fn Reader.check_categories(self) {
   excluded_by_outline = Map.of(@excluded.keys(), name => (names.outline(name), name))
   for index, year in @years {
     for item in year.items {
-      :cost(name) = item.kind else continue
+      name: Str = match item.kind {
+        :cost(category) => category
+        :salary(_, some(_)) => budget.fringe_category
+        :salary(_, none) | :subaward(_) => continue
+      }
+
       if @eligible.has(name) or @excluded.has(name) { continue }
       if @doubt_about(name, excluded_by_outline) is some(doubt) {
         fail refuse("year {index + 1} has the category \"{name}\", which {doubt}")

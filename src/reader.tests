@@ -348,3 +348,13 @@ test "groups that read the same are the same" (strokes: Strokes) {
     """)
   expect proposal.years[0].groups() == Set.of(proposal.policy.fringe_rates.keys())
 }
+
+test "fringe is checked against the lists of categories, once a salary names a group" {
+  salary = "salary Ada 5 20% fringe faculty"
+  expect refusal("{salary}\neligible travel")
+    == `year 1 has the category "fringe", which is neither eligible nor excluded`
+  expect refusal("{salary}\nexclude tuition fringe.").contains(`looks like the excluded "fringe."`)
+  expect refusal("{salary}\neligible travel\n{each("eligible", "exclude")} Fringe") == "accepted"
+  expect refusal("salary Ada 5 20%\nfringe faculty 30% from 2027-01-01\neligible travel")
+    == "accepted"
+}

@@ -91,8 +91,10 @@ fn share_rows(year: Year, item: Item, period: Period, share: Share) -> List<Row>
       [share_row(item, "{category}, excluded", spread, share)]
     }
     :cost(category) => [share_row(item, category, spread, share)]
-    :salary(effort, _) =>
-      salary_rows(item, prorated(percent(effort), day_count, year.length()), share)
+    :salary(effort, group) => {
+      rows = salary_rows(item, prorated(percent(effort), day_count, year.length()), share)
+      if group is some(named) { rows + fringe_rows(item, named, share) } else { rows }
+    }
     :subaward(_) => subaward_rows(item, spread, share)
   }
 }
@@ -109,6 +111,23 @@ fn salary_rows(item: Item, worked: Str, share: Share) -> List<Row> {
     share_row(item, "salary, capped", "{dollars(cap)} x {worked}", share),
     ["    before the cap", "{pay} = {paid}"],
     ["    excess, not charged", "{paid} - {dollars(share.charged)} = {dollars(excess)}"],
+  ]
+}
+
+fn fringe_rows(item: Item, group: Str, share: Share) -> List<Row> {
+  fringe = share.fringe else panic("a salary that names a group has fringe wherever it's paid")
+  label: Text = if fringe.is_excluded { "{group}, excluded" } else { group }
+  rate = percent(fringe.rate)
+  row: Row = [
+    "  {item.name} (fringe, {label})",
+    "{dollars(share.charged)} x {rate}",
+    dollars(fringe.charged),
+    dollars(fringe.eligible()),
+  ]
+  :capped(_, excess) = share.treatment else return [row]
+  [
+    row,
+    ["    on the excess, not charged", "{dollars(excess)} x {rate} = {dollars(fringe.on_excess)}"],
   ]
 }
 

@@ -15,9 +15,10 @@ spec fn is_right_part(policy: Policy, year: Year, part: Part) -> Bool {
   part.shares.size == year.items.size
     and (every at in 0..year.items.size {
       is_right_share(policy, year, year.items[at], part.period, part.shares[at])
+        and has_right_fringe(policy, year.items[at], part.period.dates, part.shares[at])
     })
-    and totals.direct.units == part.shares.sum(share => share.charged.units)
-    and totals.eligible.units == part.shares.sum(share => share.eligible.units)
+    and totals.direct.units == part.shares.sum(share => share.charged_with_fringe())
+    and totals.eligible.units == part.shares.sum(share => share.eligible_with_fringe())
     and money.is_nearest(
       totals.overhead.units,
       totals.eligible.units * part.period.terms.rate.units,
@@ -70,6 +71,28 @@ spec fn is_right_share(
         and drawn_on == key
     }
   }
+}
+
+// Just a salary that names a group has fringe, in the parts that it's paid in. That's at the rate
+// which its group has on each of those days.
+spec fn has_right_fringe(policy: Policy, item: Item, dates: Span, share: Share) -> Bool {
+  :salary(_, some(group)) = item.kind else return share.fringe is none
+  if item.dates.days_in(dates) == 0 { return share.fringe is none }
+  some(fringe) = share.fringe else return false
+  (every day in dates.first..=dates.last { policy.fringe_rate(group, day) == fringe.rate })
+    and money.is_nearest(fringe.charged.units, share.charged.units * fringe.rate.units, 1_000_000)
+    and money.is_nearest(fringe.on_excess.units, share.over_cap() * fringe.rate.units, 1_000_000)
+    and fringe.is_excluded == policy.excluded.has("fringe")
+}
+
+// The fringe on the excess is in neither of these.
+spec fn Share.charged_with_fringe(self) -> Int {
+  @charged.units + (if @fringe is some(fringe) { fringe.charged.units } else { 0 })
+}
+
+spec fn Share.eligible_with_fringe(self) -> Int {
+  @eligible.units
+    + (if @fringe is some(fringe) and not fringe.is_excluded { fringe.charged.units } else { 0 })
 }
 
 // Someone who's paid at or under the cap has no excess. Anyone else's share names the cap in force.
@@ -213,7 +236,7 @@ spec fn draws_on(share: Share, left: Int) -> Bool {
 }
 
 // Whether the policy has a rate for every day, a cap for every day of salary if it has caps at all,
-// and a threshold if the year has a subaward.
+// a fringe rate for every day of a salary that names a group, and a threshold for any subaward.
 spec fn is_covered(policy: Policy, year: Year) -> Bool {
   (every day in year.dates.first..=year.dates.last { policy.rates.on(day) is not none })
     and every item in year.items { has_terms_for(policy, item) }
@@ -222,9 +245,9 @@ spec fn is_covered(policy: Policy, year: Year) -> Bool {
 spec fn has_terms_for(policy: Policy, item: Item) -> Bool {
   match item.kind {
     :cost(_) => true
-    :salary(_, _) => {
-      policy.caps.entries.is_empty()
-        or every day in item.dates.first..=item.dates.last { policy.caps.on(day) is not none }
+    :salary(_, group) => every day in item.dates.first..=item.dates.last {
+      (policy.caps.entries.is_empty() or policy.caps.on(day) is not none)
+        and if group is some(named) { policy.fringe_rate(named, day) is not none }
     }
     :subaward(_) => policy.subaward_threshold is not none
   }

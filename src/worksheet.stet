@@ -3,8 +3,8 @@ part rules, lemmas
 
 import ./allowances { Allowances }
 import ./budget { Item, Year }
-import ./days { Span }
-import ./money { Amount, Usd }
+import ./days { Day, Span }
+import ./money { Amount, FringeRate, Usd }
 import ./policy { Gap, Period, Policy, tiles }
 import ./proration { Work }
 import ./salaries { Salary }
@@ -16,8 +16,11 @@ pub type Treatment =
   | capped(cap: Amount, excess: Amount)
   | allowance(key: Text, left_before: Amount)
 
-// What one item costs in one period.
-pub data Share { charged: Amount, eligible: Amount, treatment: Treatment }
+// The benefits on a salary's share. What's on its excess is in none of the totals.
+pub data Fringe { rate: FringeRate, charged: Amount, on_excess: Amount, is_excluded: Bool }
+
+// What one item costs in one period. A salary's `charged` and `eligible` leave out its fringe.
+pub data Share { charged: Amount, eligible: Amount, treatment: Treatment, fringe: Fringe? = none }
 
 pub data Totals { direct: Usd, eligible: Usd, overhead: Usd }
 
@@ -56,12 +59,20 @@ pub fn YearSheet.totals(self) -> Totals {
 pub fn YearSheet.over_cap(self) -> Usd {
   claim result.units == @parts.sum(part => part.shares.sum(share => share.over_cap()))
 
-  @parts.sum(part => part.shares.sum(share => share.excess()))
+  @parts.sum(part => part.shares.sum(share => Usd(share.excess())))
 }
 
-fn Share.excess(self) -> Usd {
+fn Share.excess(self) -> Amount {
   if @treatment is :capped(_, excess) { excess } else { 0 }
 }
+
+pub fn Fringe.eligible(self) -> Amount {
+  if @is_excluded { 0 } else { @charged }
+}
+
+fn Share.charged_fringe(self) -> Usd { @fringe?.charged else 0 }
+
+fn Share.eligible_fringe(self) -> Usd { @fringe?.eligible() else 0 }
 
 // Returns a sheet for each year. The years have to be in date order, since that decides which of a
 // subaward's dollars are its first.
@@ -205,8 +216,8 @@ fn calculate_part(
     shares.push(share_of(policy, year, item, periods, at, edit allowances))
   }
 
-  direct = shares.sum(share => Usd(share.charged))
-  eligible = shares.sum(share => Usd(share.eligible))
+  direct = shares.sum(share => Usd(share.charged) + share.charged_fringe())
+  eligible = shares.sum(share => Usd(share.eligible) + share.eligible_fringe())
   overhead = money.overhead(eligible, period.terms.rate)
   Part { period, shares, totals: Totals { direct, eligible, overhead } }
 }
@@ -229,13 +240,20 @@ fn share_of(
   period = periods[at]
   match item.kind {
     :cost(category) => cost_share(item, period, policy.excluded.has(category))
-    :salary(effort, _) => {
+    :salary(effort, group) => {
       if lacks_cap(policy, item, period) {
         fail Gap.no_cap(max(item.dates.first, period.dates.first))
       }
 
       work = Work { effort, dates: item.dates, year_length: year.length() }
-      salary_share(Salary { annual: item.amount, work }, periods, at)
+      var share = salary_share(Salary { annual: item.amount, work }, periods, at)
+      if group is some(named) and item.dates.days_in(period.dates) > 0 {
+        rate = policy.fringe_rate(named, period.dates.first)
+          else fail Gap.no_fringe_rate(named, first_day_paid(year, named, period.dates))
+        share.fringe = fringe_on(share, rate, policy.excluded.has(budget.fringe_category))
+      }
+
+      share
     }
     :subaward(key) => {
       threshold = policy.subaward_threshold else fail Gap.no_threshold
@@ -272,4 +290,25 @@ fn salary_share(salary: Salary, periods: [Period], at: Size) -> Share {
     else return Share { charged: paid, eligible: paid, treatment: :in_full }
   charged = salary.share(:allowed, periods, at)
   Share { charged, eligible: charged, treatment: :capped(cap, paid - charged) }
+}
+
+fn fringe_on(salary: Share, rate: FringeRate, is_excluded: Bool) -> Fringe {
+  Fringe {
+    rate,
+    charged: money.fringe(salary.charged, rate),
+    on_excess: money.fringe(salary.excess(), rate),
+    is_excluded,
+  }
+}
+
+// The first of these days on which anyone in the group is paid, whatever order they're listed in.
+fn first_day_paid(year: Year, group: Str, dates: Span) -> Day {
+  var first = dates.last
+  for item in year.items {
+    if item.kind is :salary(_, some(named)) and named == group and item.dates.days_in(dates) > 0 {
+      first = min(first, max(item.dates.first, dates.first))
+    }
+  }
+
+  first
 }

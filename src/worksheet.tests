@@ -151,3 +151,31 @@ test "the earliest dollars come first even if they're listed last" {
   year = Year { dates: span("2027-01-01", "2027-12-31"), items }
   expect part_totals(with_threshold(), [year]).map(totals => totals.eligible) == [25_000, 0]
 }
+
+// The cap is 225,000, and the faculty's fringe rate is 30% for 2027.
+fn with_fringe() -> Policy {
+  var policy = with_caps([("2027-01-01", 225_000)])
+  edit rates = policy.fringe_rates.get_or_insert("faculty", Schedule<FringeRate>())
+  expect rates.add(Dated { first: day("2027-01-01"), last: day("2027-12-31"), value: 30 })
+  policy
+}
+
+test "fringe follows the capped salary, and is eligible unless it's excluded" {
+  (excluded, eligible) = each(("faculty", Usd(58_500)), ("fringe", Usd(45_000)))
+  policy = Policy { ..with_fringe(), excluded: Set.of([excluded]) }
+  sheet = calculate(policy, [calendar_year(2027, [(:salary(20, "faculty"), "Ada", 250_000)])])[0]
+  expect sheet.totals().direct == 58_500
+  expect sheet.totals().eligible == eligible
+
+  // The exact amounts are 743.835 and 756.165, and each half goes up.
+  expect sheet.parts.map(part => part.shares[0].fringe?.on_excess else 0) == [743.84, 756.17]
+}
+
+test "a group's first day without a rate is named, even if its line is listed last" {
+  items = ["2028-03-01", "2027-12-31", "2028-02-01"].map(date => {
+    Item { kind: :salary(20, "faculty"), name: "Ada", amount: 1000, dates: span(date, date) }
+  })
+
+  year = Year { dates: span("2027-07-01", "2028-06-30"), items }
+  expect calculate(with_fringe(), [year]) fails Gap.no_fringe_rate("faculty", 21_215)
+}
