@@ -75,6 +75,37 @@ test "fringe comes after its salary's rows" with scenarios {
   })
 }
 
+test "each salary line has a row of salary and fringe, once any line names a group" with scenarios {
+  with_tool(() => {
+    outcome = run_budget("""
+      eligible fringe
+      fringe deans 30% from 2028-01-01
+      year from 2027-01-01 to 2027-12-31
+      salary Postdoc 250,000 20%
+      cost fringe "Health plan" 2,000
+      salary Postdoc 50,000 0%
+      year from 2028-01-01 to 2028-12-31
+      salary Ada 250,000 20% fringe deans
+      """)
+    expect outcome.stdout.contains("""
+      SALARY AND FRINGE, charged to the grant
+
+      Year  Person      Salary     Fringe       Total
+      1     Postdoc  45,000.00       0.00   45,000.00
+      1     Postdoc       0.00       0.00        0.00
+      2     Ada      46,000.00  13,800.00   59,800.00
+      All            91,000.00  13,800.00  104,800.00
+
+      SALARY ABOVE THE CAP, not charged to the grant
+
+      Year    Excess    Fringe      Total
+      1     5,000.00      0.00   5,000.00
+      2     4,000.00  1,200.00   5,200.00
+      All   9,000.00  1,200.00  10,200.00
+      """)
+  })
+}
+
 test "terms that were left out are shown as none" with scenarios {
   with_tool(() => {
     write_file("bare", "fiscal-year-starts 04-06\nrate 50% from 2020-01-01\nyear on 2027-01-01")

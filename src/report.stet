@@ -18,9 +18,14 @@ pub fn render(policy: Policy, years: [Year], sheets: [YearSheet]) -> Text {
   var sections: List<Text> = [terms(policy)]
   for index, year in years { sections.push(year_section(index + 1, year, sheets[index])) }
   sections.push(summary(years, sheets))
+  has_fringe = years.any(year => not year.groups().is_empty())
+  if has_fringe { sections.push(salary_section(years, sheets)) }
   subawards = subaward_totals(years, sheets)
   if not subawards.is_empty() { sections.push(subaward_section(subawards)) }
-  if sheets.any(sheet => sheet.over_cap() > 0) { sections.push(over_cap_section(sheets)) }
+  if sheets.any(sheet => sheet.over_cap() > 0) {
+    sections.push(over_cap_section(sheets, has_fringe))
+  }
+
   sections.push("{rounding_note}\n")
   sections.join("\n")
 }
@@ -188,6 +193,28 @@ fn summary_row(label: Str, dates: Span, totals: Totals) -> Row {
   ]
 }
 
+fn salary_section(years: [Year], sheets: [YearSheet]) -> Text {
+  var rows: List<Row> = [["Year", "Person", "Salary", "Fringe", "Total"]]
+  var all_salary: Usd = 0, all_fringe: Usd = 0
+  for year_index, year in years {
+    for index, item in year.items {
+      if item.kind is not :salary(_, _) { continue }
+      (salary, fringe) = sheets[year_index].line_totals(index)
+      rows.push(person_row("{year_index + 1}", item.name, salary, fringe))
+      all_salary += salary
+      all_fringe += fringe
+    }
+  }
+
+  rows.push(person_row("All", "", all_salary, all_fringe))
+  laid_out = unicode.format_table(rows, [:left, :left, :right, :right, :right])
+  "SALARY AND FRINGE, charged to the grant\n\n{laid_out}"
+}
+
+fn person_row(label: Str, name: Str, salary: Usd, fringe: Usd) -> Row {
+  [label, name, dollars(salary), dollars(fringe), dollars(salary + fringe)]
+}
+
 data SubawardTotal { name: Text, charged: Usd = 0, eligible: Usd = 0 }
 
 // Each subaward goes by its first spelling.
@@ -216,9 +243,23 @@ fn subaward_section(totals: [SubawardTotal]) -> Text {
   "SUBAWARDS, over the whole grant\n\n{unicode.format_table(rows, [:left, :right, :right])}"
 }
 
-fn over_cap_section(sheets: [YearSheet]) -> Text {
-  var rows: List<Row> = [["Year", "Excess"]]
-  for index, sheet in sheets { rows.push(["{index + 1}", dollars(sheet.over_cap())]) }
-  rows.push(["All", dollars(sheets.sum(sheet => sheet.over_cap()))])
-  "SALARY ABOVE THE CAP, not charged to the grant\n\n{unicode.format_table(rows, [:left, :right])}"
+fn over_cap_section(sheets: [YearSheet], has_fringe: Bool) -> Text {
+  var rows: List<Row> = [["Year", "Excess", "Fringe", "Total"]]
+  for index in 0..sheets.size {
+    rows.push(over_cap_row("{index + 1}", sheets[index..=index]))
+  }
+
+  rows.push(over_cap_row("All", sheets))
+  if not has_fringe {
+    for edit row in rows { row.truncate(2) }
+  }
+
+  laid_out = unicode.format_table(rows, [:left, :right, :right, :right])
+  "SALARY ABOVE THE CAP, not charged to the grant\n\n{laid_out}"
+}
+
+fn over_cap_row(label: Str, sheets: [YearSheet]) -> Row {
+  excess = sheets.sum(sheet => sheet.over_cap())
+  fringe = sheets.sum(sheet => sheet.fringe_over_cap())
+  [label, dollars(excess), dollars(fringe), dollars(excess + fringe)]
 }

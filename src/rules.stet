@@ -95,6 +95,18 @@ spec fn Share.eligible_with_fringe(self) -> Int {
     + (if @fringe is some(fringe) and not fringe.is_excluded { fringe.charged.units } else { 0 })
 }
 
+spec fn Share.fringe_over_cap(self) -> Int {
+  if @fringe is some(fringe) { fringe.on_excess.units } else { 0 }
+}
+
+spec fn fringe_in(part: Part, index: Int) -> Int {
+  if part.shares.get(index) is some(share) and share.fringe is some(fringe) {
+    fringe.charged.units
+  } else {
+    0
+  }
+}
+
 // Someone who's paid at or under the cap has no excess. Anyone else's share names the cap in force.
 spec fn shows_its_cap(annual: Amount, cap: Amount?, treatment: Treatment) -> Bool {
   if cap is some(limit) and annual > limit {

@@ -62,6 +62,24 @@ pub fn YearSheet.over_cap(self) -> Usd {
   @parts.sum(part => part.shares.sum(share => Usd(share.excess())))
 }
 
+pub fn YearSheet.fringe_over_cap(self) -> Usd {
+  claim result.units == @parts.sum(part => part.shares.sum(share => share.fringe_over_cap()))
+
+  @parts.sum(part => part.shares.sum(share => share.excess_fringe()))
+}
+
+// What one of the year's items is charged over all of its parts, and then what its fringe is.
+pub fn YearSheet.line_totals(self, index: Size) -> (Usd, Usd) {
+  require every part in @parts { index < part.shares.size }
+  claim result.0.units == @parts.sum(part => charged_in(part, index))
+  claim result.1.units == @parts.sum(part => fringe_in(part, index))
+
+  (
+    @parts.sum(part => Usd(part.shares[index].charged)),
+    @parts.sum(part => part.shares[index].charged_fringe()),
+  )
+}
+
 fn Share.excess(self) -> Amount {
   if @treatment is :capped(_, excess) { excess } else { 0 }
 }
@@ -73,6 +91,8 @@ pub fn Fringe.eligible(self) -> Amount {
 fn Share.charged_fringe(self) -> Usd { @fringe?.charged else 0 }
 
 fn Share.eligible_fringe(self) -> Usd { @fringe?.eligible() else 0 }
+
+fn Share.excess_fringe(self) -> Usd { @fringe?.on_excess else 0 }
 
 // Returns a sheet for each year. The years have to be in date order, since that decides which of a
 // subaward's dollars are its first.
