@@ -14,9 +14,12 @@ type Nudge = Int where -3 <= it <= 3
 // Percentages are counted in millionths, since they may have four decimal places.
 type Effort = Int where 0 <= it <= 1_000_000
 type Rate = Int where 0 <= it <= 10_000_000
+type FringeRate = Int where 0 <= it <= 1_000_000
+
+type Group = faculty | staff
 
 // Rounding matters most to a salary that's within a few cents of a cap.
-type What = supplies | tuition | salary(Effort, near_cap: Nudge?) | subaward(is_lake: Bool)
+type What = supplies | tuition | salary(Effort, near_cap: Nudge?, Group?) | subaward(is_lake: Bool)
 
 const partners: [Str; 2] = ["Hill", "Lake"]
 
@@ -49,6 +52,8 @@ data Grant {
   rates: Steps<Rate>,
   caps: Steps<Cents>?,
   threshold: Cents,
+  fringe_rates: [Steps<FringeRate>; 2],  // for each Group
+  excludes_fringe: Bool,
 }
 
 // The rest of the model reads a Grant in this form, which is closer to its file.
@@ -61,6 +66,8 @@ data Proposal {
   rates: List<Entry>,
   caps: List<Entry>,
   threshold: Int?,
+  fringe_rates: List<List<Entry>>,  // for each Group
+  excludes_fringe: Bool,
   years: List<Year>,
 }
 
@@ -103,11 +110,19 @@ fn Line.item(self, year: (Int, Int), caps: [Entry]) -> Item {
   }
 
   var cents = Int(@cents)
-  if @what is :salary(_, some(nudge)) and value_on(caps, days.0) is some(cap) {
+  if @what is :salary(_, some(nudge), _) and value_on(caps, days.0) is some(cap) {
     cents = max(cap + nudge, 0)
   }
 
   Item { what: @what, cents, days, is_dated: @between is not none }
+}
+
+fn Item.group(self) -> Group? {
+  if @what is :salary(_, _, group) { group } else { none }
+}
+
+fn Proposal.fringe_rate(self, group: Group, day: Int) -> Int? {
+  value_on(@fringe_rates[Int(group)], day)
 }
 
 fn Grant.proposal(self) -> Proposal {
@@ -126,6 +141,8 @@ fn Grant.proposal(self) -> Proposal {
     rates: entries(@rates, whole, rate => rate),
     caps,
     threshold: @threshold,
+    fringe_rates: @fringe_rates.map(steps => entries(steps, whole, rate => rate)),
+    excludes_fringe: @excludes_fringe,
     years: List.filled_by(spans.size, at => {
       Year { days: spans[at], items: @plans[at].lines.map(line => line.item(spans[at], caps)) }
     }),
@@ -155,6 +172,13 @@ fn Proposal.file(self) -> Text {
     text.add("salary-cap {written(cap.value)} from {cap.dates()}\n")
   }
 
+  if @excludes_fringe { text.add("exclude fringe\n") }
+  for group in Group.all {
+    for rate in @fringe_rates[Int(group)] {
+      text.add("fringe {group.name} {percent(rate.value)} from {rate.dates()}\n")
+    }
+  }
+
   if @threshold is some(cents) { text.add("subaward-threshold {written(cents)}\n") }
   for year in @years {
     text.add("year from {dates(year.days)}\n")
@@ -163,10 +187,11 @@ fn Proposal.file(self) -> Text {
       text.add(match item.what {
         :supplies => "cost supplies Kits {amount}"
         :tuition => "cost tuition Bo {amount}"
-        :salary(effort, _) => "salary Ada {amount} {percent(effort)}"
+        :salary(effort, _, _) => "salary Ada {amount} {percent(effort)}"
         :subaward(is_lake) => "subaward {partners[Int(is_lake)]} {amount}"
       })
 
+      if item.group() is some(group) { text.add(" fringe {group.name}") }
       if item.is_dated { text.add(" from {dates(item.days)}") }
       text.add("\n")
     }
@@ -197,14 +222,14 @@ fn Stint.is_barely_capped(self, out_of: Int) -> Bool {
 fn Item.by_day(self, year: Year, grant: Proposal) -> Map<Int, (Int, Int)> {
   days = List.filled_by(@days.1 - @days.0 + 1, nth => @days.0 + nth)
   var cents = Map<Int, (Int, Int)>(), paid = 0, capped = 0
-  :salary(effort, _) = @what else {
+  :salary(effort, _, _) = @what else {
     for day in days { cents[day] = (advance(edit paid, @cents, days.size), 0) }
     return cents
   }
 
   var stints = List<Stint>()
   for day in days {
-    if day == @days.0 or grant.ends_a_part(day - 1) {
+    if day == @days.0 or grant.ends_a_part(year, day - 1) {
       is_capped = @cents > (value_on(grant.caps, day) else @cents)
       stints.push(Stint { first: day, is_capped })
     }
@@ -238,10 +263,14 @@ fn Proposal.starts_fiscal_year(self, day: Int) -> Bool {
   date(day).month == @fiscal_start.month and date(day).day == @fiscal_start.day
 }
 
-fn Proposal.ends_a_part(self, day: Int) -> Bool {
+fn Proposal.ends_a_part(self, year: Year, day: Int) -> Bool {
   @starts_fiscal_year(day + 1)
     or value_on(@rates, day + 1) != value_on(@rates, day)
     or value_on(@caps, day + 1) != value_on(@caps, day)
+    or Group.all.any(group => {
+      @fringe_rate(group, day + 1) != @fringe_rate(group, day)
+        and year.items.any(item => item.group() == group)
+    })
 }
 
 // What a line has come to in the current part.
@@ -255,6 +284,8 @@ data Model {
   spent: Map<Text, Int> = Map(),  // for each subaward, in the order that they're first listed
   years: List<Figures> = [],
   over_cap: List<Int> = [],
+  fringe_over_cap: List<Int> = [],
+  pay: List<Map<Int, (Int, Int)>> = [],  // each year's salary and fringe, by the line's position
 }
 
 fn squeezed(line: Str) -> Text { line.words().list().join(" ") }
@@ -265,7 +296,7 @@ fn fraction(day_count: Int, out_of: Int) -> Text {
   if day_count == out_of { "" } else { " x {day_count}/{out_of}" }
 }
 
-// Each of these three returns what's charged, and what's eligible.
+// Each of these four returns what's charged, and what's eligible.
 fn Model.salary(edit self, annual: Int, cap: Int?, worked: Str, tally: Tally) -> (Int, Int) {
   pay = "{written(annual)} x {worked}"
   paid = written(tally.paid)
@@ -282,6 +313,28 @@ fn Model.salary(edit self, annual: Int, cap: Int?, worked: Str, tally: Tally) ->
   @print("excess, not charged {paid} - {charged} = {written(tally.paid - cents)}")
   @over_cap[@years.size] += tally.paid - cents
   (cents, cents)
+}
+
+fn Model.fringe(
+  edit self,
+  grant: Proposal,
+  group: Group,
+  day: Int,
+  salary: Int,
+  excess: Int?,
+) -> (Int, Int) {
+  rate = grant.fringe_rate(group, day) else panic("every day of the line has a fringe rate")
+  charged = nearest(salary * rate, 1_000_000)
+  (note, eligible) = if grant.excludes_fringe { (", excluded", 0) } else { ("", charged) }
+  arithmetic = "{written(salary)} x {percent(rate)}"
+  @print("Ada (fringe, {group.name}{note}) {arithmetic} {written(charged)} {written(eligible)}")
+  if excess is some(cents) {
+    lost = nearest(cents * rate, 1_000_000)
+    @print("on the excess, not charged {written(cents)} x {percent(rate)} = {written(lost)}")
+    @fringe_over_cap[@years.size] += lost
+  }
+
+  (charged, eligible)
 }
 
 fn Model.cost(edit self, label: Str, charged: Int, eligible: Int) -> (Int, Int) {
@@ -333,9 +386,19 @@ fn Model.part(
     (charged, eligible) = match item.what {
       :supplies => @cost("Kits (supplies) {spread}", tally.paid, tally.paid)
       :tuition => @cost("Bo (tuition, excluded) {spread}", tally.paid, 0)
-      :salary(effort, _) => {
+      :salary(effort, _, group) => {
         worked = percent(effort) + fraction(tally.days, twelve_months(year.days.0))
-        @salary(item.cents, cap, worked, tally)
+        (salary, eligible_salary) = @salary(item.cents, cap, worked, tally)
+        excess: Int? = if item.cents > (cap else item.cents) { tally.paid - salary } else { none }
+        (fringe, eligible_fringe) = if group is some(named) {
+          @fringe(grant, named, min(part.1, item.days.1), salary, excess)
+        } else {
+          (0, 0)
+        }
+
+        edit pay = @pay[@years.size][at]
+        pay = (pay.0 + salary, pay.1 + fringe)
+        (salary + fringe, eligible_salary + eligible_fringe)
       }
       :subaward(is_lake) => {
         threshold = grant.threshold else panic("a subaward has a threshold")
@@ -364,7 +427,10 @@ fn Model.year(edit self, grant: Proposal, index: Int) {
   year = grant.years[index]
   @print("YEAR {index + 1}: {dates(year.days)}")
   @over_cap.push(0)
-  for item in year.items {
+  @fringe_over_cap.push(0)
+  @pay.push(Map())
+  for at, item in year.items {
+    if item.what is :salary(_, _, _) { @pay[index][at] = (0, 0) }
     if item.what is :subaward(is_lake) { _ = @spent.get_or_insert(partners[Int(is_lake)], 0) }
   }
 
@@ -377,7 +443,7 @@ fn Model.year(edit self, grant: Proposal, index: Int) {
       tally = Tally { days: tally.days + 1, paid: tally.paid + paid, capped: tally.capped + capped }
     }
 
-    if day == year.days.1 or grant.ends_a_part(day) {
+    if day == year.days.1 or grant.ends_a_part(year, day) {
       parts.push(@part(grant, year, (part_start, day), tallies))
       part_start = day + 1
       tallies = List.filled(year.items.size, Tally {})
@@ -398,6 +464,10 @@ fn summary_amounts(years: [Figures]) -> Text {
   [direct, years.sum(year => year.eligible), overhead, direct + overhead].map(written).join(" ")
 }
 
+fn with_total(salary: Int, fringe: Int) -> Text {
+  [salary, fringe, salary + fringe].map(written).join(" ")
+}
+
 fn Model.last_tables(edit self, grant: Proposal) {
   @print("SUMMARY")
   @print("Year Dates Direct Eligible Overhead Total")
@@ -407,6 +477,18 @@ fn Model.last_tables(edit self, grant: Proposal) {
 
   whole = (grant.years[0].days.0, grant.years[@years.size - 1].days.1)
   @print("All {dates(whole)} {summary_amounts(@years)}")
+
+  has_fringe = grant.years.any(year => year.items.any(item => item.group() is not none))
+  if has_fringe {
+    @print("SALARY AND FRINGE, charged to the grant")
+    @print("Year Person Salary Fringe Total")
+    for index, lines in copy @pay {
+      for _, pay in lines { @print("{index + 1} Ada {with_total(pay.0, pay.1)}") }
+    }
+
+    all = @pay.flat_map(lines => lines.values())
+    @print("All {with_total(all.sum(pay => pay.0), all.sum(pay => pay.1))}")
+  }
 
   if not @spent.is_empty() and grant.threshold is some(threshold) {
     @print("SUBAWARDS, over the whole grant")
@@ -418,9 +500,18 @@ fn Model.last_tables(edit self, grant: Proposal) {
 
   if @over_cap.sum() > 0 {
     @print("SALARY ABOVE THE CAP, not charged to the grant")
-    @print("Year Excess")
-    for index, cents in copy @over_cap { @print("{index + 1} {written(cents)}") }
-    @print("All {written(@over_cap.sum())}")
+    if has_fringe {
+      @print("Year Excess Fringe Total")
+      for index, cents in copy @over_cap {
+        @print("{index + 1} {with_total(cents, @fringe_over_cap[index])}")
+      }
+
+      @print("All {with_total(@over_cap.sum(), @fringe_over_cap.sum())}")
+    } else {
+      @print("Year Excess")
+      for index, cents in copy @over_cap { @print("{index + 1} {written(cents)}") }
+      @print("All {written(@over_cap.sum())}")
+    }
   }
 }
 
@@ -432,7 +523,7 @@ fn Proposal.report(self) -> List<Text> {
     if @caps.is_empty() { "Salary cap none" } else { "Salary cap by date, as shown for each part" }
   )
   model.print("Subaward threshold {@threshold.map(written) else "none"}")
-  model.print("Excluded categories tuition")
+  model.print("Excluded categories tuition{if @excludes_fringe { ", fringe" } else { "" }}")
   for index in 0..@years.size { model.year(self, index) }
   model.last_tables(self)
   model.print("Costs are divided by calendar days. A part may be a cent away from its own")
@@ -458,6 +549,7 @@ test "every line of the report matches a day-by-day model" (grant: Grant) {
 type Hole =
   | rate(entry: u8, days: Offset, is_at_start: Bool)
   | cap(entry: u8, days: Offset, is_at_start: Bool)
+  | fringe(Group, entry: u8, days: Offset, is_at_start: Bool)
   | threshold
 
 fn shorten(edit schedule: List<Entry>, choice: u8, days: Int, is_at_start: Bool) {
@@ -480,7 +572,7 @@ fn Proposal.gaps(self) -> List<Gap> {
 
     for item in year.items {
       if item.what is :subaward(_) and @threshold is none { gaps.push(:no_threshold) }
-      if item.what is :salary(_, _) and not @caps.is_empty() {
+      if item.what is :salary(_, _, _) and not @caps.is_empty() {
         for day in item.days.0..=item.days.1 {
           if value_on(@caps, day) is none { gaps.push(:no_cap(day)) }
         }
@@ -488,7 +580,24 @@ fn Proposal.gaps(self) -> List<Gap> {
     }
   }
 
+  for group in Group.all {
+    if @days_without_rate(group).min() is some(day) { gaps.push(:no_fringe_rate(group.name, day)) }
+  }
+
   gaps
+}
+
+fn Proposal.days_without_rate(self, group: Group) -> List<Int> {
+  var days = List<Int>()
+  for year in @years {
+    for item in year.items.filter(item => item.group() == group) {
+      for day in item.days.0..=item.days.1 {
+        if @fringe_rate(group, day) is none { days.push(day) }
+      }
+    }
+  }
+
+  days
 }
 
 test "a hole in the terms is named, unless the budget doesn't fall in it" (
@@ -499,6 +608,9 @@ test "a hole in the terms is named, unless the budget doesn't fall in it" (
   match hole {
     :rate(entry, days, is_at_start) => shorten(edit proposal.rates, entry, days, is_at_start)
     :cap(entry, days, is_at_start) => shorten(edit proposal.caps, entry, days, is_at_start)
+    :fringe(group, entry, days, is_at_start) => {
+      shorten(edit proposal.fringe_rates[Int(group)], entry, days, is_at_start)
+    }
     :threshold => proposal.threshold = none
   }
 
@@ -509,6 +621,38 @@ test "a hole in the terms is named, unless the budget doesn't fall in it" (
 
   expect proposal.gaps().is_empty()
   expect printed == proposal.report()
+}
+
+fn Proposal.without_groups(self) -> Proposal {
+  var plain = self
+  for edit year in plain.years {
+    for edit item in year.items {
+      if item.what is :salary(effort, nudge, _) { item.what = :salary(effort, nudge, none) }
+    }
+  }
+
+  plain
+}
+
+// What each line of each year is charged, leaving out any fringe.
+fn charges(file: Str) -> List<List<Int>> {
+  var input = Reader()
+  input.read(file)
+  proposal = input.finish()
+  worksheet.calculate(proposal.policy, proposal.years).map(sheet => {
+    List.filled_by(sheet.parts[0].shares.size, at => sheet.line_totals(at).0.units)
+  })
+}
+
+test "naming a group never changes what a line is charged over its year" (grant: Grant) {
+  proposal = grant.proposal()
+  expect charges(proposal.file()) == charges(proposal.without_groups().file())
+}
+
+test "if no salary names a group, the fringe rates change nothing" (grant: Grant) {
+  proposal = grant.proposal().without_groups()
+  bare = Proposal { ..proposal, fringe_rates: [[], []] }
+  expect printed_report(proposal.file()) == printed_report(bare.file())
 }
 
 const example: Str = embed "../examples/terms.txt"
