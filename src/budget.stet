@@ -19,8 +19,16 @@ pub data Year { dates: Span, items: List<Item> }
 // The days in twelve months, even if this budget year is shorter.
 pub fn Year.length(self) -> YearLength { days.year_length(@dates.first) }
 
+pub spec fn Item.names(self, group: Text) -> Bool {
+  @kind is :salary(_, some(named)) and named == group
+}
+
 // The groups that this year's salaries name, each just once.
 pub fn Year.groups(self) -> Set<Text> {
+  claim every group: Text {
+    result.has(group) == any item in @items { item.names(group) }
+  }
+
   var groups = Set<Text>()
   for item in @items {
     if item.kind is :salary(_, some(group)) { groups.add(group) }

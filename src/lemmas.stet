@@ -4,10 +4,15 @@ part of worksheet
 spec fn can_price(policy: Policy, item: Item, period: Period) -> Bool {
   match item.kind {
     :cost(_) => true
-    :salary(_, _) => {
-      policy.caps.entries.is_empty()
-        or item.dates.days_in(period.dates) == 0
-        or period.terms.cap is not none
+    :salary(_, group) => {
+      has_cap = policy.caps.entries.is_empty() or period.terms.cap is not none
+      has_fringe_rate = if group is some(named) {
+        policy.fringe_rate(named, period.dates.first) is not none
+      } else {
+        true
+      }
+
+      item.dates.days_in(period.dates) == 0 or (has_cap and has_fringe_rate)
     }
     :subaward(_) => policy.subaward_threshold is not none
   }
@@ -15,6 +20,10 @@ spec fn can_price(policy: Policy, item: Item, period: Period) -> Bool {
 
 proof fn covered_item_has_a_price(policy: Policy, item: Item, period: Period) {
   require policy.governs(period)
+  require if item.kind is :salary(_, some(group)) {
+    policy.has_one_fringe_rate(group, period.dates)
+  }
+
   claim if has_terms_for(policy, item) { can_price(policy, item, period) }
 }
 

@@ -93,7 +93,16 @@ pub fn Policy.divide(self, year: Span, groups: Set<Text>) -> List<Period> {
 
   var periods = List<Period>(), first = year.first
   for day in year.first..=year.last {
-    invariant if periods.last() is some(previous) { @terms_on(day) != previous.terms }
+    invariant if periods.last() is some(previous) {
+      @terms_on(day) != previous.terms or any group in groups {
+        @fringe_rate(group, first) != @fringe_rate(group, previous.dates.last)
+      }
+    }
+
+    invariant every group in groups {
+      every earlier in first..=day { @fringe_rate(group, earlier) == @fringe_rate(group, first) }
+    }
+
     invariant every earlier in first..day { @terms_on(earlier) == @terms_on(day) }
 
     terms = @terms_on(day) else fail Gap.no_rate(day)

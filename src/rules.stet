@@ -4,10 +4,28 @@ part of worksheet
 spec fn is_right_year(policy: Policy, year: Year, sheet: YearSheet) -> Bool {
   periods = sheet.parts.map(part => part.period)
   tiles(periods, year.dates)
-    and policy.changes_at_each_division(year.groups(), periods)
+    and follows_what_changes(policy, year, periods)
     and every part in sheet.parts {
       policy.governs(part.period) and is_right_part(policy, year, part)
     }
+}
+
+// Only the groups that the year's salaries name can divide it, and each of them does.
+spec fn follows_what_changes(policy: Policy, year: Year, periods: [Period]) -> Bool {
+  (every period in periods { has_steady_fringe(policy, year, period.dates) })
+    and every at in 1..periods.size {
+      periods[at].terms != periods[at - 1].terms or any item in year.items {
+        item.kind is :salary(_, some(group))
+          and policy.fringe_rate(group, periods[at].dates.first)
+            != policy.fringe_rate(group, periods[at - 1].dates.last)
+      }
+    }
+}
+
+spec fn has_steady_fringe(policy: Policy, year: Year, dates: Span) -> Bool {
+  every item in year.items {
+    if item.kind is :salary(_, some(group)) { policy.has_one_fringe_rate(group, dates) }
+  }
 }
 
 spec fn is_right_part(policy: Policy, year: Year, part: Part) -> Bool {

@@ -182,6 +182,7 @@ fn calculate_year(policy: Policy, year: Year, edit allowances: Allowances) -> Ye
   }
 
   periods = policy.divide(year.dates, year.groups())
+  prove follows_what_changes(policy, year, periods)
   var parts = List<Part>()
   for at, period in periods {
     invariant parts.size == at and every done in 0..at { parts[done].period == periods[done] }
@@ -215,6 +216,7 @@ fn calculate_part(
   edit allowances: Allowances,
 ) -> Part {
   require at < periods.size
+  proved require has_steady_fringe(policy, year, periods[at].dates)
   claim if year.items.all(item => can_price(policy, item, periods[at])) { succeeds }
   claim if succeeds {
     result.period == periods[at] and is_right_part(policy, year, result)
@@ -251,8 +253,13 @@ fn share_of(
   edit allowances: Allowances,
 ) -> Share {
   require at < periods.size
+  proved require if item.kind is :salary(_, some(group)) {
+    policy.has_one_fringe_rate(group, periods[at].dates)
+  }
+
   claim if can_price(policy, item, periods[at]) { succeeds }
   claim if succeeds { is_right_share(policy, year, item, periods[at], result) }
+  claim if succeeds { has_right_fringe(policy, item, periods[at].dates, result) }
   claim if succeeds { is_step(year, item, periods, at, result) }
   claim if succeeds { shares_draw(policy, old allowances, allowances, [result]) }
   claim if succeeds { shares_show_what_is_left(policy, old allowances, [result]) }
