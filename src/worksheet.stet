@@ -1,5 +1,5 @@
 // Works out each year's eligible spending and overhead, and keeps every step for the report.
-part rules, lemmas
+part rules, consequences, lemmas
 
 import ./allowances { Allowances }
 import ./budget { Item, Year }
