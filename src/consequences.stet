@@ -117,9 +117,6 @@ pub proof fn fringe_stops_at_the_cap(policy: Policy, year: Year, part: Part, ind
       and share.fringe is some(fringe) {
     day_count = item.dates.days_in(part.period.dates)
     most = cap.units * effort.units * day_count
-    prove has_right_fringe(policy, item, part.period.dates, share)
-    prove is_right_share(policy, year, item, part.period, share)
-    prove allowed_salary(item.amount, part.period) * effort.units * day_count <= most
     two_roundings(
       most,
       1_000_000 * year.length(),

@@ -99,10 +99,6 @@ pub fn Policy.divide(self, year: Span, groups: Set<Text>) -> List<Period> {
       }
     }
 
-    invariant every group in groups {
-      every earlier in first..=day { @fringe_rate(group, earlier) == @fringe_rate(group, first) }
-    }
-
     invariant every earlier in first..day { @terms_on(earlier) == @terms_on(day) }
 
     terms = @terms_on(day) else fail Gap.no_rate(day)
