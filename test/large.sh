@@ -51,3 +51,19 @@ awk 'BEGIN {
 "$PROGRAM" restless > restless.out
 most=999,999,999,999,999.50
 expect_totals restless.out "$most $most 9,999,999,999,999,995.00 10,999,999,999,999,994.50"
+
+# Fringe at 100% doubles the largest salary, and all of it earns overhead at the highest rate.
+{ echo 'fringe deans 100% from 0000-01-01'; sed '$s/$/ fringe deans/' rich; } > doubled
+"$PROGRAM" doubled > doubled.out
+most=2,000,000,000,000,000.00
+expect_totals doubled.out "$most $most 20,000,000,000,000,000.00 22,000,000,000,000,000.00"
+
+# The long budget, with its salaries in 50 groups. The rates are 100%, so that fringe needs no
+# rounding, and adds 500 x 20,000 to each year.
+awk '
+  BEGIN { for (n = 0; n < 50; n++) print "fringe group" n " 100% from 2000-01-01" }
+  $1 == "salary" { $0 = $0 " fringe group" (line++ % 50) }
+  { print }
+' long > grouped
+"$PROGRAM" grouped > grouped.out
+expect_totals grouped.out '2,093,250,000.00 2,030,750,000.00 2,030,750,000.00 4,124,000,000.00'
