@@ -33,18 +33,16 @@ The owner has decided these:
 - A year is divided where a rate or a cap changes, even if that's no fiscal year boundary.
 
 Fringe:
-- A `fringe` line gives a group's rate, from 0% to 100%, dated as a `rate` is. Dates can't overlap
-  within one group. A salary has fringe only if it names a group.
-- Groups' names match and print as categories do. The words and the punctuation that a category
-  can't have are allowed in a group's name, and excluding a group's name excludes no fringe.
-- Every day of a salary that names a group needs a rate for it. The refusal names the group, and the
-  earliest day on which any of its lines has none.
+- The dates of fringe rates can't overlap within one group.
+- Groups' names print as categories do. The words and the punctuation that a category can't have are
+  allowed in a group's name, and excluding a group's name excludes no fringe.
+- The refusal for a missing fringe rate names the group, and the earliest day on which any of its
+  lines has none.
 - A year is divided wherever the rate of a group that it names changes, starts or runs out, even on
   days when nobody in that group is paid. Overhead is rounded in each part, so that can move it.
-- In each part, fringe is the charged salary times the rate, to the nearest cent, with halves going
-  up. It's a direct cost. The fringe on the excess is rounded the same way, and is only shown.
-- Its category is `fringe`, which is checked against the `exclude` and `eligible` lists as a cost's
-  is. A `cost fringe` line is charged as well, and is left out of the table of salary and fringe.
+- Once a salary names a group, `fringe` is checked against the `exclude` and `eligible` lists as a
+  cost's category is.
+- A `cost fringe` line is charged as well, and is left out of the table of salary and fringe.
 - That table has a row for every salary line, with or without a group. It, and the fringe columns of
   the table of salary above the cap, appear only if some salary names a group.
 

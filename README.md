@@ -9,11 +9,11 @@ eligible spending and overhead, with the arithmetic. It's written in Stet.
 That prints [examples/report.txt](examples/report.txt), which works through each year and then sums
 them up:
 
-    Year  Dates                         Direct    Eligible   Overhead       Total
-    1     2027-01-01 to 2027-12-31  142,586.30   85,586.30  47,318.67  189,904.97
-    2     2028-01-01 to 2028-12-31   94,500.00   71,500.00  40,374.10  134,874.10
-    3     2029-01-01 to 2029-06-30   14,405.48   14,405.48   8,211.12   22,616.60
-    All   2027-01-01 to 2029-06-30  251,491.78  171,491.78  95,903.89  347,395.67
+    Year  Dates                         Direct    Eligible    Overhead       Total
+    1     2027-01-01 to 2027-12-31  156,540.00   99,540.00   55,032.32  211,572.32
+    2     2028-01-01 to 2028-12-31  109,220.00   86,220.00   48,691.30  157,911.30
+    3     2029-01-01 to 2029-06-30   18,055.23   18,055.23   10,291.48   28,346.71
+    All   2027-01-01 to 2029-06-30  283,815.23  203,815.23  114,015.10  397,830.33
 
 It exits with 1 for a mistake in the input, 2 for a bad command line or a file that can't be read,
 and 3 if the output couldn't be written.
@@ -26,13 +26,15 @@ The files are plain text, and are read as one, so an office can keep its terms i
     rate 54.5% from 2026-07-01 to 2027-06-30
     rate 56% from 2027-07-01
     salary-cap 225,000 from 2027-01-01
+    fringe faculty 30% from 2026-07-01 to 2027-06-30
+    fringe faculty 32% from 2027-07-01
     subaward-threshold 25,000
     exclude equipment tuition "patient care"
-    eligible supplies travel
+    eligible fringe supplies travel
 
     # The budget
     year from 2027-01-01 to 2027-12-31
-      salary "Ada Reyes" 250,000 20%
+      salary "Ada Reyes" 250,000 20% fringe faculty
       subaward "Lake State" 18,000
       cost supplies "Reagents" 12,000
       cost equipment "Microscope" 48,000 on 2027-02-15
@@ -43,47 +45,55 @@ The files are plain text, and are read as one, so an office can keep its terms i
 | `fiscal-year-starts` | The month and day on which the university's fiscal year starts. |
 | `rate` | A negotiated rate. With no `to`, it lasts until the next one starts. Every day of the budget needs one. |
 | `salary-cap` | A cap on annual salary, dated as a rate is. Leave these out if the sponsor has none. Otherwise every day of salary needs one. |
+| `fringe` | A group of employees and its rate of fringe benefits, from 0% to 100%, dated as a rate is. Every day of a salary that names the group needs one. |
 | `subaward-threshold` | How much of each subaward earns overhead. It's required if there's a subaward. |
 | `exclude` | Categories that earn no overhead. All others do. |
 | `eligible` | Optional. Once you list these, a category that's in neither list is refused, which catches misspellings. |
 | `year` | A budget year of up to twelve months, followed by its lines. Years go in date order. |
-| `salary` | A person, their full-time pay for twelve months, and their share of time on the project. |
+| `salary` | A person, their full-time pay for twelve months, and their share of time on the project. Then `fringe GROUP`, if it carries fringe. |
 | `subaward` | A name, and the amount for this year. Lines with the same name are one subaward. |
 | `cost` | A category, a description and an amount. |
 
 A `salary`, `subaward` or `cost` covers its whole year, unless it ends with `on DATE` or
 `from DATE to DATE`. Both ends are included. Put a name in straight double quotes if it has a space
-or an apostrophe. In categories and in the names of subawards, case and extra spaces don't matter,
-and nor do curly or straight apostrophes, the length of a dash or invisible characters.
+or an apostrophe. In categories and in the names of groups and subawards, case and extra spaces
+don't matter, and nor do curly or straight apostrophes, the length of a dash or invisible characters.
 
 ## The arithmetic
-- A budget year is divided wherever the fiscal year, the rate or the cap changes.
+- A budget year is divided wherever the fiscal year, the rate or the cap changes, or the fringe rate
+  of a group that one of that year's salaries names.
 - A cost or a subaward is spread evenly over its calendar days.
 - A salary is charged at the lesser of the salary and the cap, times the share of time, times the
   days worked over the days in the twelve months that begin with the budget year (365 or 366).
 - Each line's running total is rounded to the cent, with halves going up, so its parts add back up.
   What the caps allow of a salary is one running total too, even if the cap changes during the year.
+- Fringe is a line's charged salary times its group's rate, rounded the same way in each part. It's
+  a direct cost in the category `fringe`. Fringe on salary above the cap is shown, but not charged.
 - Overhead is rounded the same way, once for each part. A year's overhead is the sum of its parts'.
 
 ## What's proved
 These hold for every calculation that finishes. The claims are on `calculate` in src/worksheet.stet
-and in the modules that it calls, and src/rules.stet defines their terms.
+and in the modules that it calls, and src/rules.stet defines their terms. src/consequences.stet
+proves two rules about fringe that follow from them.
 
 **Dates**
 - Every day of a budget year is in exactly one part, which has the rate and the cap in force that day.
-- A year is divided where the fiscal year, the rate or the cap changes, and nowhere else.
+- A year is divided where the fiscal year, the rate or the cap changes, or the fringe rate of a
+  group that one of its salaries names, and nowhere else.
 - The fiscal year changes on its starting month and day, and on no other. The twelve months that a
   salary is divided by run to the day before their anniversary. (That's only tested for a budget
   year that starts in 9999.)
 - The calculation refuses a budget just when one of its days has no rate, a day of salary has no cap
-  (if there are any caps), or there's a subaward and no threshold.
+  (if there are any caps), a day of a salary that names a group has no rate for that group, or
+  there's a subaward and no threshold.
 
 **Costs and overhead**
 - The parts of a cost or a subaward add up to exactly its amount, and each is within a cent of its
   exact share by days.
 - An excluded cost is never eligible, and any other cost is eligible in full.
 - A part's overhead is its eligible spending times its rate, to the nearest cent. A part's direct and
-  eligible totals are the sums of its lines', and a year's totals are the sums of its parts'.
+  eligible totals are the sums of its lines', with their fringe, and a year's totals are the sums of
+  its parts'.
 
 **Salaries.** What's allowed is the lesser of the salary and the cap, times the share of time and of
 the year. Each line is judged by itself, even if one person has several.
@@ -94,6 +104,17 @@ the year. Each line is judged by itself, even if one person has several.
   the line shows is the one in force.
 - What's charged and the excess add up to the person's pay: within a cent in each part, and to the
   nearest cent over the year. A year's salary above the cap is the sum of its lines' excesses.
+
+**Fringe**
+- A salary that names a group has fringe in each part that it's paid in, and no other line has any.
+- In each part, that's the charged salary times the rate that its own group has on every day of the
+  part, to the nearest cent. It's a direct cost, and is eligible unless `fringe` is excluded.
+- The fringe on the excess is worked out the same way, and is in no direct, eligible or overhead
+  total. However high a salary is, its fringe in a part is less than a cent and a half above the
+  group's rate on the cap, for that share of time and of the year.
+- Naming a group changes nothing in what any salary, cost or subaward is charged over its year.
+- A line's salary and fringe for a year, and a year's fringe on the excess, are the sums of their
+  parts'.
 
 **Subawards**
 - By the end of each part of each year, a subaward's eligible spending since the grant began is the
@@ -106,10 +127,14 @@ The proofs start from the terms and the budget once they've been read, and stop 
 are handed to the report.
 - Reading the files, refusing bad lines and the exit codes are tested by examples. Splitting a line
   into words, and matching names, are also tested on generated input. Matching decides which costs
-  are excluded and which lines are one subaward, so the proofs above take both of those as given.
-- Printing the report is tested, along with the sums that it gathers itself: the "All" rows and each
-  subaward's totals. On generated budgets, every line of it is compared with a day-by-day model
-  (src/model.tests), and so is the day that a refusal names. Column layout rests on examples.
+  are excluded, which lines are one subaward and which group a salary is in, so the proofs above
+  take those as given. Checking `fringe` against the `eligible` list is part of reading.
+- Printing the report is tested, along with the sums that it gathers itself: the "All" rows, salary
+  plus fringe, and each subaward's totals. On generated budgets, every line of it is compared with a
+  day-by-day model (src/model.tests), and so are the day and the group that a refusal names. Column
+  layout rests on examples.
+- That fringe rates change nothing in the report unless a salary names a group is tested on
+  generated budgets.
 
 ## What's checked as it runs
 That no sum overflows, and that the years reach the calculation in date order, are checked on every

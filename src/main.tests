@@ -34,9 +34,16 @@ test "a mistake in the input exits with 1, and prints no figures" with scenarios
     expect run_budget("year from 2026-06-30 to 2026-12-31") == refused("no rate covers 2026-06-30")
     expect run_budget("year from 2026-07-01 to 2026-12-31\nsalary Ada 1 5% on 2026-08-01")
       == refused("no salary cap covers 2026-08-01, when a salary is charged")
-    expect run_budget("eligible fringe\nyear on 2027-01-01\nsalary Ada 1 5% fringe Deans")
+    expect run_budget("year on 2027-01-01\nsalary Ada 1 5% fringe Deans")
       == refused(`no fringe rate for "deans" covers 2027-01-01, when a salary names that group`)
-    write_file("bare", "fiscal-year-starts 07-01\nrate 50% from 2020-01-01")
+    write_file(
+      "bare",
+      """
+        fiscal-year-starts 07-01
+        rate 50% from 2020-01-01
+        fringe faculty 30% from 2020-01-01
+        """,
+    )
     expect run_command("bare budget")
       == refused(`there's a subaward, but no "subaward-threshold" line`)
     write_file("more", "cost travel Trip 5")
@@ -60,12 +67,19 @@ test "a subaward that's spelled two ways has one total and one allowance" with s
 
 test "fringe comes after its salary's rows" with scenarios {
   with_tool(() => {
-    outcome = run_budget("""
-      exclude fringe
-      fringe Deans 30% from 2027-01-01
-      year on 2027-01-01
-      salary Ada 365,000 100% fringe DEANS
-      """)
+    write_file(
+      "mine",
+      """
+        fiscal-year-starts 07-01
+        rate 50% from 2027-01-01
+        salary-cap 225,000 from 2027-01-01
+        exclude fringe
+        fringe Deans 30% from 2027-01-01
+        year on 2027-01-01
+        salary Ada 365,000 100% fringe DEANS
+        """,
+    )
+    outcome = run_command("mine")
     expect outcome.stdout.lines().map(line => line.words().list().join(" ")).join("\n").contains("""
       excess, not charged 1,000.00 - 616.44 = 383.56
       Ada (fringe, deans, excluded) 616.44 x 30% 184.93 0.00
@@ -78,7 +92,6 @@ test "fringe comes after its salary's rows" with scenarios {
 test "each salary line has a row of salary and fringe, once any line names a group" with scenarios {
   with_tool(() => {
     outcome = run_budget("""
-      eligible fringe
       fringe deans 30% from 2028-01-01
       year from 2027-01-01 to 2027-12-31
       salary Postdoc 250,000 20%
