@@ -1,16 +1,20 @@
 # Notes
 
 ## Open questions about the spec
-- **Should two groups whose names differ only in punctuation be refused, as two subawards are?**
-  They aren't, since groups match as categories do. A salary that names a group with no rate is
-  refused. But a new rate that's entered for "post-doc" doesn't end an open-ended one for "postdoc".
+- **When the threshold rises, does spending that was over the old one count against the new one?**
+  It does, since only a subaward's first dollars earn overhead (rule 3). Say that 30,000 is spent
+  under a threshold of 25,000, which then rises to 50,000. The next 20,000 earns overhead, for 45,000
+  in all. Counting only what has earned overhead would allow 25,000, and reach the 55,000th dollar.
+- **When the threshold falls, is overhead that was earned under the old one taken back?** It isn't,
+  since each part goes by its own threshold. A subaward that's past the new one just earns no more.
 
 ## Rules that must always hold
 1. When a cost is divided by date, its parts add back up to the cent.
 2. Every day of a budget year is in exactly one part, and gets the rate that was negotiated for that
    day. If there's none, the budget is refused.
-3. Only the first dollars of a subaward earn overhead, and never more than the threshold over the
-   whole grant.
+3. Only the first dollars of a subaward earn overhead. A dollar does just if it leaves the subaward's
+   spending since the grant began within the threshold in force. So over the whole grant, no more
+   earns overhead than the highest threshold that the subaward was charged under.
 4. Nobody's salary is charged at more than the cap times their share of time, and the excess earns
    no overhead.
 5. An excluded cost never earns overhead.
@@ -21,6 +25,10 @@
 9. Naming a group never changes what a salary, a cost or a subaward is charged over its year.
 10. If no salary names a group, the report has no fringe rows, table or columns, and the terms'
     fringe rates change nothing in it.
+11. Every day of a subaward gets the threshold that's in force that day. If there's none, the budget
+    is refused.
+12. A budget with no dated threshold prints exactly what it did before thresholds could be dated,
+    unless it's refused for look-alike groups.
 
 ## Other rules
 The owner has decided these:
@@ -30,10 +38,20 @@ The owner has decided these:
   may add up to more than 100%, and each has the whole cap.
 - Each subaward has one allowance, which doesn't renew from year to year.
 - Salary above the cap is no direct cost.
-- A year is divided where a rate or a cap changes, even if that's no fiscal year boundary.
+- A year is divided where a rate, a cap or the threshold changes, even if that's no fiscal year
+  boundary.
+- Two `fringe` lines whose groups differ only in punctuation or spaces are refused.
+
+Thresholds:
+- The dates of thresholds can't overlap.
+- A year is divided wherever the threshold changes, starts or runs out, even if it has no subaward.
+- The refusal for a missing threshold names the earliest day on which any subaward has none, even a
+  subaward of 0.00. With no `subaward-threshold` line at all, it says that instead (rule 12).
+- Only dated thresholds are shown in the headings of parts, even if there's just one.
 
 Fringe:
 - The dates of fringe rates can't overlap within one group.
+- Look-alike groups are refused even if no salary names either, as overlapping rates are.
 - Groups' names print as categories do. The words and the punctuation that a category can't have are
   allowed in a group's name, and excluding a group's name excludes no fringe.
 - The refusal for a missing fringe rate names the group, and the earliest day on which any of its
@@ -49,7 +67,8 @@ Fringe:
 The rest:
 - A fiscal year is named for the calendar year in which it ends, and can't start on February 29.
 - There may be gaps between budget years, but no overlaps. A year's lines have to be in its file.
-- When a rate or a cap with an end date runs out, an earlier one with no end date doesn't come back.
+- When a rate, a cap or a threshold with an end date runs out, an earlier one with no end date
+  doesn't come back.
 - Rule 4 is applied to the nearest cent over a line's year. A part may be over by less than
   a cent.
 - In no part is a person charged at more than they're paid. That decides which part gets an odd cent:
