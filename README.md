@@ -58,6 +58,8 @@ A `salary`, `subaward` or `cost` covers its whole year, unless it ends with `on 
 `from DATE to DATE`. Both ends are included. Put a name in straight double quotes if it has a space
 or an apostrophe. In categories and in the names of groups and subawards, case and extra spaces
 don't matter, and nor do curly or straight apostrophes, the length of a dash or invisible characters.
+Two subawards, or the groups of two `fringe` lines, are refused if their names differ only in
+punctuation or spaces, as "postdoc" and "post-doc" do.
 
 ## The arithmetic
 - A budget year is divided wherever the fiscal year, the rate or the cap changes, or the fringe rate

@@ -17,6 +17,7 @@ pub type Reader {
   rates: Schedule<Rate> = Schedule<Rate>(),
   caps: Schedule<Amount> = Schedule<Amount>(),
   fringe_rates: Map<Text, Schedule<FringeRate>> = Map(),
+  groups: Map<Text, Text> = Map(),  // each one that has a fringe rate, by its outline
   excluded: Set<Text> = Set(),
   eligible: Set<Text> = Set(),
   subaward_threshold: Amount? = none,
@@ -94,6 +95,11 @@ fn Reader.read_fringe_rate(edit self, edit line: Fields) {
   group = group_name(edit line)
   value = FringeRate.of(line.percent()) else fail refuse("a fringe rate can't be above 100%")
   (first, last) = line.open_span()
+  earlier = @groups.get_or_insert(names.outline(group), group)
+  if earlier != group {
+    fail refuse("\"{group}\" looks like the group \"{earlier}\". {look_alike_advice}")
+  }
+
   edit rates = @fringe_rates.get_or_insert(group, Schedule<FringeRate>())
   if not rates.add(Dated { first, last, value }) {
     fail refuse("this fringe rate's dates overlap another's for \"{group}\"")

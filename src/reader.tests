@@ -349,6 +349,32 @@ test "groups that read the same are the same" (strokes: Strokes) {
   expect proposal.years[0].groups() == Set.of(proposal.policy.fringe_rates.keys())
 }
 
+fn two_fringe_rates(first: Str, second: Str) -> Text {
+  "fringe \"{first}\" 20% from 2026-07-01\nfringe \"{second}\" 25% from 2027-07-01"
+}
+
+test "groups that differ only in punctuation or spaces are refused" {
+  group = each("post-doc", "post doc", "postdoc.")
+  expect refusal(two_fringe_rates("Postdoc", group))
+    == "5: \"{group}\" looks like the group \"postdoc\". Spell them alike, or give it another name"
+}
+
+test "a group that's plainly different, or only looks like a subaward, isn't doubted" {
+  expect refusal(two_fringe_rates("staff<50%", "staff>50%")) == "accepted"
+  expect refusal("subaward post-doc 5\nfringe postdoc 20% from 2026-07-01") == "accepted"
+}
+
+test "punctuation never hides a group's new rate" (phrase: Phrase) {
+  proposal = proposal_of(
+    "{opening}\n{two_fringe_rates(plain(phrase), punctuated(phrase))}"
+  ) catch BadLine(bad) {
+    expect bad.message.contains("looks like the group")
+    return
+  }
+
+  expect proposal.policy.fringe_rate(names.key(plain(phrase)), day("2027-07-01")) == 25
+}
+
 test "fringe is checked against the lists of categories, once a salary names a group" {
   salary = "salary Ada 5 20% fringe faculty"
   expect refusal("{salary}\neligible travel")
