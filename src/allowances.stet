@@ -1,23 +1,28 @@
-// How much of each subaward has earned overhead so far. One of these lasts for the whole grant.
+// How much each subaward has spent so far. One of these lasts for the whole grant.
 import ./money { Amount }
 
-pub type Allowances { used: Map<Text, Amount> = Map() }
+pub type Allowances { spent: Map<Text, Amount> = Map() }
 
 pub fn Allowances.new() -> Allowances { Allowances {} }
 
-pub fn Allowances.used_by(self, subaward: Str) -> Amount { @used.get(subaward) else 0 }
+pub fn Allowances.spent_by(self, subaward: Str) -> Amount { @spent.get(subaward) else 0 }
+
+// Spending that earned no overhead counts too, since only a subaward's first dollars can earn it.
+pub fn Allowances.left_for(self, subaward: Str, threshold: Amount) -> Amount {
+  spent = @spent_by(subaward)
+  if spent < threshold { threshold - spent } else { 0 }
+}
 
 // Returns how much of the next `amount` of a subaward is eligible. Call it in date order.
 pub fn Allowances.spend(edit self, subaward: Str, amount: Amount, threshold: Amount) -> Amount {
-  require @used_by(subaward) <= threshold
-  claim result == min(amount, threshold - (old self).used_by(subaward))
-  claim @used_by(subaward) == (old self).used_by(subaward) + result
+  claim result.units
+    == min(amount.units, max(threshold.units - (old self).spent_by(subaward).units, 0))
+  claim @spent_by(subaward) == (old self).spent_by(subaward) + amount
   claim every other: Text {
-    other == subaward or @used_by(other) == (old self).used_by(other)
+    other == subaward or @spent_by(other) == (old self).spent_by(other)
   }
 
-  used = @used_by(subaward)
-  eligible = min(amount, threshold - used)
-  @used[subaward] = used + eligible
+  eligible = min(amount, @left_for(subaward, threshold))
+  @spent[subaward] = @spent_by(subaward) + amount
   eligible
 }

@@ -32,7 +32,7 @@ spec fn parts_show_what_is_left(policy: Policy, before: Allowances, parts: [Part
   every at, part in parts {
     every line, share in part.shares {
       if share.treatment is :allowance(key, _) {
-        spent = before.used_by(key).units
+        spent = before.spent_by(key).units
           + parts[..at].sum(other => other.charged_to(key))
           + part.shares[..line].sum(other => other.charged_to(key))
         draws_on(share, max(threshold_of(policy) - spent, 0))
@@ -44,7 +44,7 @@ spec fn parts_show_what_is_left(policy: Policy, before: Allowances, parts: [Part
 spec fn shares_show_what_is_left(policy: Policy, before: Allowances, shares: [Share]) -> Bool {
   every line, share in shares {
     if share.treatment is :allowance(key, _) {
-      spent = before.used_by(key).units + shares[..line].sum(other => other.charged_to(key))
+      spent = before.spent_by(key).units + shares[..line].sum(other => other.charged_to(key))
       draws_on(share, max(threshold_of(policy) - spent, 0))
     }
   }
@@ -55,7 +55,7 @@ spec fn parts_count_first_dollars(policy: Policy, before: Allowances, parts: [Pa
   every key: Text {
     is_first_dollars(
       policy,
-      before.used_by(key).units,
+      before.spent_by(key).units,
       parts.sum(part => part.charged_to(key)),
       parts.sum(part => part.eligible_of(key)),
     )
@@ -65,7 +65,8 @@ spec fn parts_count_first_dollars(policy: Policy, before: Allowances, parts: [Pa
 // These two say that the allowances went from `before` to `after` by giving out first dollars.
 spec fn parts_draw(policy: Policy, before: Allowances, after: Allowances, parts: [Part]) -> Bool {
   parts_count_first_dollars(policy, before, parts) and every key: Text {
-    after.used_by(key).units == before.used_by(key).units + parts.sum(part => part.eligible_of(key))
+    after.spent_by(key).units
+      == before.spent_by(key).units + parts.sum(part => part.charged_to(key))
   }
 }
 
@@ -76,10 +77,10 @@ spec fn shares_draw(
   shares: [Share],
 ) -> Bool {
   every key: Text {
-    used = before.used_by(key).units
-    eligible = shares.sum(share => share.eligible_of(key))
-    after.used_by(key).units == used + eligible
-      and is_first_dollars(policy, used, shares.sum(share => share.charged_to(key)), eligible)
+    spent = before.spent_by(key).units
+    charged = shares.sum(share => share.charged_to(key))
+    after.spent_by(key).units == spent + charged
+      and is_first_dollars(policy, spent, charged, shares.sum(share => share.eligible_of(key)))
   }
 }
 

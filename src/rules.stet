@@ -189,9 +189,9 @@ spec fn charged_in(part: Part, index: Int) -> Int {
   if part.shares.get(index) is some(share) { share.charged.units } else { 0 }
 }
 
-// Whether `eligible` is the first dollars of `charged`, when `used` of the allowance is gone.
-spec fn is_first_dollars(policy: Policy, used: Int, charged: Int, eligible: Int) -> Bool {
-  charged >= 0 and eligible == min(charged, max(threshold_of(policy) - used, 0))
+// Whether `eligible` is the first dollars of `charged`, when the subaward has already `spent` some.
+spec fn is_first_dollars(policy: Policy, spent: Int, charged: Int, eligible: Int) -> Bool {
+  charged >= 0 and eligible == min(charged, max(threshold_of(policy) - spent, 0))
 }
 
 spec fn threshold_of(policy: Policy) -> Int {

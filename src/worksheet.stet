@@ -141,7 +141,7 @@ pub fn calculate(policy: Policy, years: [Year]) -> List<YearSheet> {
   var sheets = List<YearSheet>(), allowances = Allowances()
   for year in years {
     invariant every key: Text {
-      allowances.used_by(key).units == sheets.sum(sheet => sheet.eligible_of(key))
+      allowances.spent_by(key).units == sheets.sum(sheet => sheet.charged_to(key))
     }
 
     invariant counts_first_dollars(policy, sheets)
@@ -285,7 +285,7 @@ fn share_of(
     :subaward(key) => {
       threshold = policy.subaward_threshold else fail Gap.no_threshold
       charged = proration.cost_share(item.amount, item.dates, period.dates)
-      left_before = threshold - allowances.used_by(key)
+      left_before = allowances.left_for(key, threshold)
       eligible = allowances.spend(key, charged, threshold)
       Share { charged, eligible, treatment: :allowance(key, left_before) }
     }
