@@ -14,7 +14,10 @@ spec fn can_price(policy: Policy, item: Item, period: Period) -> Bool {
 
       item.dates.days_in(period.dates) == 0 or (has_cap and has_fringe_rate)
     }
-    :subaward(_) => policy.subaward_threshold is not none
+    :subaward(_) => {
+      policy.subaward_threshold is not :absent
+        and (item.dates.days_in(period.dates) == 0 or period.terms.threshold is not none)
+    }
   }
 }
 
@@ -28,50 +31,52 @@ proof fn covered_item_has_a_price(policy: Policy, item: Item, period: Period) {
 }
 
 // These restate the subaward rules in terms of the allowances that the code keeps.
-spec fn parts_show_what_is_left(policy: Policy, before: Allowances, parts: [Part]) -> Bool {
+spec fn parts_show_what_is_left(before: Allowances, parts: [Part]) -> Bool {
   every at, part in parts {
     every line, share in part.shares {
       if share.treatment is :allowance(key, _) {
         spent = before.spent_by(key).units
           + parts[..at].sum(other => other.charged_to(key))
           + part.shares[..line].sum(other => other.charged_to(key))
-        draws_on(share, max(threshold_of(policy) - spent, 0))
+        draws_on(share, max(threshold_in(part.period) - spent, 0))
       }
     }
   }
 }
 
-spec fn shares_show_what_is_left(policy: Policy, before: Allowances, shares: [Share]) -> Bool {
+spec fn shares_show_what_is_left(period: Period, before: Allowances, shares: [Share]) -> Bool {
   every line, share in shares {
     if share.treatment is :allowance(key, _) {
       spent = before.spent_by(key).units + shares[..line].sum(other => other.charged_to(key))
-      draws_on(share, max(threshold_of(policy) - spent, 0))
+      draws_on(share, max(threshold_in(period) - spent, 0))
     }
   }
 }
 
-// For a year's opening parts, given the allowances at the start of that year.
-spec fn parts_count_first_dollars(policy: Policy, before: Allowances, parts: [Part]) -> Bool {
-  every key: Text {
-    is_first_dollars(
-      policy,
-      before.spent_by(key).units,
-      parts.sum(part => part.charged_to(key)),
-      parts.sum(part => part.eligible_of(key)),
-    )
+// Each of a year's parts gets first dollars, given the allowances at the start of that year.
+spec fn parts_count_first_dollars(before: Allowances, parts: [Part]) -> Bool {
+  every at, part in parts {
+    every key: Text {
+      is_first_dollars(
+        threshold_in(part.period),
+        before.spent_by(key).units + parts[..at].sum(other => other.charged_to(key)),
+        part.charged_to(key),
+        part.eligible_of(key),
+      )
+    }
   }
 }
 
 // These two say that the allowances went from `before` to `after` by giving out first dollars.
-spec fn parts_draw(policy: Policy, before: Allowances, after: Allowances, parts: [Part]) -> Bool {
-  parts_count_first_dollars(policy, before, parts) and every key: Text {
+spec fn parts_draw(before: Allowances, after: Allowances, parts: [Part]) -> Bool {
+  parts_count_first_dollars(before, parts) and every key: Text {
     after.spent_by(key).units
       == before.spent_by(key).units + parts.sum(part => part.charged_to(key))
   }
 }
 
 spec fn shares_draw(
-  policy: Policy,
+  period: Period,
   before: Allowances,
   after: Allowances,
   shares: [Share],
@@ -79,8 +84,9 @@ spec fn shares_draw(
   every key: Text {
     spent = before.spent_by(key).units
     charged = shares.sum(share => share.charged_to(key))
+    eligible = shares.sum(share => share.eligible_of(key))
     after.spent_by(key).units == spent + charged
-      and is_first_dollars(policy, spent, charged, shares.sum(share => share.eligible_of(key)))
+      and is_first_dollars(threshold_in(period), spent, charged, eligible)
   }
 }
 

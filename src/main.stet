@@ -38,6 +38,9 @@ fn run(options: Options) {
         "no fringe rate for \"{group}\" covers {days.date(day)}, when a salary names that group"
       }
       :no_threshold => "there's a subaward, but no \"subaward-threshold\" line"
+      :no_threshold_on(day) => {
+        "no subaward threshold covers {days.date(day)}, when a subaward is charged"
+      }
     })
   }
 

@@ -3,29 +3,46 @@ import ./days { Day, FiscalStart, Span }
 import ./money { Amount, FringeRate, Rate }
 import ./schedule { Schedule }
 
+// How much of each subaward earns overhead. A fixed threshold applies on every day.
+pub type Threshold = absent | fixed(Amount) | dated(Schedule<Amount>)
+
+pub fn Threshold.on(self, day: Day) -> Amount? {
+  match self {
+    :absent => none
+    :fixed(amount) => amount
+    :dated(amounts) => amounts.on(day)
+  }
+}
+
 pub data Policy {
   fiscal_start: FiscalStart,
   rates: Schedule<Rate>,
   caps: Schedule<Amount> = Schedule<Amount>(),  // If it's empty, the sponsor has no salary cap.
   excluded: Set<Text> = Set(),                  // These categories earn no overhead.
-  subaward_threshold: Amount? = none,
+  subaward_threshold: Threshold = :absent,
   fringe_rates: Map<Text, Schedule<FringeRate>> = Map(),  // for each group of employees
 }
 
 // What applies on one day.
-pub data Terms { fiscal_year: Int, rate: Rate, cap: Amount? }
+pub data Terms { fiscal_year: Int, rate: Rate, cap: Amount?, threshold: Amount? }
 
 // A run of days with the same terms.
 pub data Period { dates: Span, terms: Terms }
 
 // Something that the budget needs, and that the policy says nothing about.
-pub type Gap = no_rate(Day) | no_cap(Day) | no_fringe_rate(group: Text, Day) | no_threshold
+pub type Gap =
+  | no_rate(Day)
+  | no_cap(Day)
+  | no_fringe_rate(group: Text, Day)
+  | no_threshold
+  | no_threshold_on(Day)
 
 pub fn Policy.terms_on(self, day: Day) -> Terms? {
   claim (result is none) == (@rates.on(day) is none)
   claim if result is some(terms) {
     @rates.on(day) == terms.rate
       and @caps.on(day) == terms.cap
+      and @subaward_threshold.on(day) == terms.threshold
       and @fiscal_start.fiscal_year(day) == terms.fiscal_year
   }
 
@@ -33,6 +50,7 @@ pub fn Policy.terms_on(self, day: Day) -> Terms? {
     fiscal_year: @fiscal_start.fiscal_year(day),
     rate: try @rates.on(day),
     cap: @caps.on(day),
+    threshold: @subaward_threshold.on(day),
   }
 }
 

@@ -47,6 +47,20 @@ test "a year is divided where the salary cap changes" {
     == ["FY2028 2027-07-01 to 2027-12-31 50%", "FY2028 2028-01-01 to 2028-06-30 50%"]
 }
 
+test "a year is divided where the subaward threshold starts, changes or runs out" {
+  var amounts = Schedule<Amount>()
+  expect amounts.add(Dated { first: day("2027-08-01"), last: none, value: 25_000 })
+  expect amounts.add(Dated { first: day("2027-10-01"), last: none, value: 25_000 })
+  expect amounts.add(Dated { first: day("2028-01-01"), last: day("2028-05-31"), value: 50_000 })
+  policy = Policy { ..july_policy([("2020-07-01", 50)]), subaward_threshold: :dated(amounts) }
+  expect outline(policy, "2027-07-01", "2028-06-30") == [
+    "FY2028 2027-07-01 to 2027-07-31 50%",
+    "FY2028 2027-08-01 to 2027-12-31 50%",
+    "FY2028 2028-01-01 to 2028-05-31 50%",
+    "FY2028 2028-06-01 to 2028-06-30 50%",
+  ]
+}
+
 test "a year is divided where a named group's fringe rate starts, changes or runs out" {
   var policy = july_policy([("2020-07-01", 50)])
   rates: [(Text, Str, Day?, FringeRate)] = [

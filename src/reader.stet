@@ -4,7 +4,7 @@ import ./days { FiscalStart, Span }
 import ./fields { Fields, Mistake }
 import ./money { Amount, Effort, FringeRate, Rate }
 import ./names
-import ./policy { Policy }
+import ./policy { Policy, Threshold }
 import ./schedule { Dated, Schedule }
 
 pub data BadLine { line_number: Int, message: Text }
@@ -20,7 +20,7 @@ pub type Reader {
   groups: Map<Text, Text> = Map(),  // each one that has a fringe rate, by its outline
   excluded: Set<Text> = Set(),
   eligible: Set<Text> = Set(),
-  subaward_threshold: Amount? = none,
+  subaward_threshold: Threshold = :absent,
   subawards: Map<Text, Text> = Map(),  // each one's first spelling, by its outline
   years: List<Year> = [],
   is_in_year: Bool = false,  // A year ends with its file, so the next file can't add to it.
@@ -109,8 +109,8 @@ fn Reader.read_fringe_rate(edit self, edit line: Fields) {
 fn group_name(edit line: Fields) -> Text { names.key(line.word("a group of employees")) }
 
 fn Reader.read_threshold(edit self, edit line: Fields) {
-  if @subaward_threshold is not none { fail refuse("the subaward threshold was already given") }
-  @subaward_threshold = line.amount()
+  if @subaward_threshold is not :absent { fail refuse("the subaward threshold was already given") }
+  @subaward_threshold = :fixed(line.amount())
 }
 
 // Entered as a plain cost, a salary would escape the cap, and a subaward the threshold.
@@ -243,7 +243,7 @@ pub fn Reader.finish(take self) -> Proposal {
       rates: take @rates,
       caps: take @caps,
       excluded: take @excluded,
-      subaward_threshold: @subaward_threshold,
+      subaward_threshold: take @subaward_threshold,
       fringe_rates: take @fringe_rates,
     },
     years: take @years,

@@ -114,7 +114,8 @@ test "a subaward's name is the same in any case or spacing" {
 }
 
 test "there's one threshold, and no way around it" {
-  expect proposal_of("{opening}\nsubaward-threshold 25,000").policy.subaward_threshold == 25_000
+  expect proposal_of("{opening}\nsubaward-threshold 25,000").policy.subaward_threshold
+    == :fixed(25_000)
   expect refusal("subaward-threshold 1\nsubaward-threshold 1")
     == "5: the subaward threshold was already given"
   expect refusal("cost {each("subaward", "Subawards")} Lake 90,000")

@@ -9,6 +9,8 @@ import ./worksheet { Part, Share, Totals, YearSheet }
 
 type Row = List<Text>
 
+const by_date = "by date, as shown for each part"
+
 const rounding_note = """
   Costs are divided by calendar days. A part may be a cent away from its own
   arithmetic, so that the parts add back up to the cost.
@@ -41,14 +43,22 @@ fn terms(policy: Policy) -> Text {
   rows: List<Row> = [
     ["  Fiscal year starts", "{time.month_names[start.month - 1]} {start.day}"],
     ["  Salary cap", cap_terms(policy)],
-    ["  Subaward threshold", policy.subaward_threshold.map(amount => dollars(amount)) else "none"],
+    ["  Subaward threshold", threshold_terms(policy)],
     ["  Excluded categories", excluded],
   ]
   "TERMS\n\n{unicode.format_table(rows, [])}"
 }
 
 fn cap_terms(policy: Policy) -> Text {
-  if policy.caps.entries.is_empty() { "none" } else { "by date, as shown for each part" }
+  if policy.caps.entries.is_empty() { "none" } else { by_date }
+}
+
+fn threshold_terms(policy: Policy) -> Text {
+  match policy.subaward_threshold {
+    :absent => "none"
+    :fixed(amount) => dollars(amount)
+    :dated(_) => by_date
+  }
 }
 
 // The year is one table, so that the columns of its parts line up.

@@ -83,7 +83,7 @@ spec fn is_right_share(
     }
     :subaward(key) => {
       is_spread_evenly
-        and policy.subaward_threshold is not none
+        and (day_count == 0 or period.terms.threshold is not none)
         and share.eligible <= share.charged
         and share.treatment is :allowance(drawn_on, _)
         and drawn_on == key
@@ -190,12 +190,19 @@ spec fn charged_in(part: Part, index: Int) -> Int {
 }
 
 // Whether `eligible` is the first dollars of `charged`, when the subaward has already `spent` some.
-spec fn is_first_dollars(policy: Policy, spent: Int, charged: Int, eligible: Int) -> Bool {
-  charged >= 0 and eligible == min(charged, max(threshold_of(policy) - spent, 0))
+spec fn is_first_dollars(threshold: Int, spent: Int, charged: Int, eligible: Int) -> Bool {
+  charged >= 0 and eligible == min(charged, max(threshold - spent, 0))
 }
 
+// No subaward has a day in a period that has no threshold.
+spec fn threshold_in(period: Period) -> Int {
+  if period.terms.threshold is some(threshold) { threshold.units } else { 0 }
+}
+
+spec fn has_one_threshold(policy: Policy) -> Bool { policy.subaward_threshold is not :dated(_) }
+
 spec fn threshold_of(policy: Policy) -> Int {
-  if policy.subaward_threshold is some(threshold) { threshold.units } else { 0 }
+  if policy.subaward_threshold is :fixed(threshold) { threshold.units } else { 0 }
 }
 
 // These add up one subaward's cents.
@@ -212,11 +219,47 @@ spec fn Part.eligible_of(self, key: Text) -> Int { @shares.sum(share => share.el
 spec fn YearSheet.charged_to(self, key: Text) -> Int { @parts.sum(part => part.charged_to(key)) }
 spec fn YearSheet.eligible_of(self, key: Text) -> Int { @parts.sum(part => part.eligible_of(key)) }
 
+// For each part of a year, given all the years before it.
+spec fn each_part_keeps_to_its_threshold(earlier: [YearSheet], parts: [Part]) -> Bool {
+  every at, part in parts {
+    every key: Text {
+      is_first_dollars(
+        threshold_in(part.period),
+        earlier.sum(sheet => sheet.charged_to(key))
+          + parts[..at].sum(other => other.charged_to(key)),
+        part.charged_to(key),
+        part.eligible_of(key),
+      )
+    }
+  }
+}
+
+// A subaward earns overhead on no less than it would if the lowest threshold that it's charged
+// under applied throughout, and on no more than it would with the highest.
+spec fn earns_between_its_thresholds(sheets: [YearSheet], key: Text) -> Bool {
+  charged = sheets.sum(sheet => sheet.charged_to(key))
+  eligible = sheets.sum(sheet => sheet.eligible_of(key))
+  every low: Int {
+    every high: Int {
+      if 0 <= low <= high
+          and every sheet in sheets { is_charged_under(sheet.parts, key, low, high) } {
+        min(charged, low) <= eligible <= min(charged, high)
+      }
+    }
+  }
+}
+
+spec fn is_charged_under(parts: [Part], key: Text, low: Int, high: Int) -> Bool {
+  every part in parts {
+    part.charged_to(key) == 0 or low <= threshold_in(part.period) <= high
+  }
+}
+
 // For the grant's opening years.
 spec fn counts_first_dollars(policy: Policy, sheets: [YearSheet]) -> Bool {
   every key: Text {
     is_first_dollars(
-      policy,
+      threshold_of(policy),
       0,
       sheets.sum(sheet => sheet.charged_to(key)),
       sheets.sum(sheet => sheet.eligible_of(key)),
@@ -233,7 +276,7 @@ spec fn each_part_counts_first_dollars(
   every count in 0..=parts.size {
     every key: Text {
       is_first_dollars(
-        policy,
+        threshold_of(policy),
         0,
         earlier.sum(sheet => sheet.charged_to(key))
           + parts[..count].sum(part => part.charged_to(key)),
@@ -244,16 +287,16 @@ spec fn each_part_counts_first_dollars(
   }
 }
 
-// A line has what's left of the threshold after all of its subaward's spending in earlier years,
-// in earlier parts of its year, and in earlier lines of its part.
-spec fn each_line_shows_what_is_left(policy: Policy, earlier: [YearSheet], parts: [Part]) -> Bool {
+// A line has what's left of its part's threshold after all of its subaward's spending in earlier
+// years, in earlier parts of its year, and in earlier lines of its part.
+spec fn each_line_shows_what_is_left(earlier: [YearSheet], parts: [Part]) -> Bool {
   every at, part in parts {
     every line, share in part.shares {
       if share.treatment is :allowance(key, _) {
         spent = earlier.sum(sheet => sheet.charged_to(key))
           + parts[..at].sum(other => other.charged_to(key))
           + part.shares[..line].sum(other => other.charged_to(key))
-        draws_on(share, max(threshold_of(policy) - spent, 0))
+        draws_on(share, max(threshold_in(part.period) - spent, 0))
       }
     }
   }
@@ -266,7 +309,8 @@ spec fn draws_on(share: Share, left: Int) -> Bool {
 }
 
 // Whether the policy has a rate for every day, a cap for every day of salary if it has caps at all,
-// a fringe rate for every day of a salary that names a group, and a threshold for any subaward.
+// a fringe rate for every day of a salary that names a group, and a threshold for every day of a
+// subaward.
 spec fn is_covered(policy: Policy, year: Year) -> Bool {
   (every day in year.dates.first..=year.dates.last { policy.rates.on(day) is not none })
     and every item in year.items { has_terms_for(policy, item) }
@@ -279,6 +323,8 @@ spec fn has_terms_for(policy: Policy, item: Item) -> Bool {
       (policy.caps.entries.is_empty() or policy.caps.on(day) is not none)
         and if group is some(named) { policy.fringe_rate(named, day) is not none }
     }
-    :subaward(_) => policy.subaward_threshold is not none
+    :subaward(_) => every day in item.dates.first..=item.dates.last {
+      policy.subaward_threshold.on(day) is not none
+    }
   }
 }

@@ -112,30 +112,39 @@ pub fn calculate(policy: Policy, years: [Year]) -> List<YearSheet> {
     every at in 0..years.size { keeps_to_the_caps(years[at], result[at]) }
   }
 
-  // By the end of each year, just the first dollars of a subaward have earned overhead.
+  // In each part, a subaward earns overhead on just those of its dollars that are among its first,
+  // up to the threshold in force there.
   claim if succeeds {
+    every at, sheet in result { each_part_keeps_to_its_threshold(result[..at], sheet.parts) }
+  }
+
+  // With one threshold, just a subaward's first dollars have earned overhead by each year's end.
+  claim if succeeds and has_one_threshold(policy) {
     every count in 0..=result.size { counts_first_dollars(policy, result[..count]) }
   }
 
   // That holds within a year too, so the allowance goes to the earliest parts, and gets their
   // rates.
-  claim if succeeds {
+  claim if succeeds and has_one_threshold(policy) {
     every at, sheet in result {
       each_part_counts_first_dollars(policy, result[..at], sheet.parts)
     }
   }
 
   claim if succeeds {
-    every at, sheet in result {
-      each_line_shows_what_is_left(policy, result[..at], sheet.parts)
-    }
+    every at, sheet in result { each_line_shows_what_is_left(result[..at], sheet.parts) }
   }
 
   // However many years it runs for, no subaward earns overhead on more than the threshold.
-  claim if succeeds {
+  claim if succeeds and has_one_threshold(policy) {
     every key: Text {
       result.sum(sheet => sheet.eligible_of(key)) <= threshold_of(policy)
     }
+  }
+
+  // However often the threshold changes, the allowance never renews, and isn't lost either.
+  claim if succeeds {
+    every key: Text { earns_between_its_thresholds(result, key) }
   }
 
   var sheets = List<YearSheet>(), allowances = Allowances()
@@ -144,19 +153,15 @@ pub fn calculate(policy: Policy, years: [Year]) -> List<YearSheet> {
       allowances.spent_by(key).units == sheets.sum(sheet => sheet.charged_to(key))
     }
 
-    invariant counts_first_dollars(policy, sheets)
-    invariant every count in 0..=sheets.size { counts_first_dollars(policy, sheets[..count]) }
     invariant every at, sheet in sheets {
-      each_part_counts_first_dollars(policy, sheets[..at], sheet.parts)
+      each_part_keeps_to_its_threshold(sheets[..at], sheet.parts)
     }
 
-    invariant every at, sheet in sheets {
-      each_line_shows_what_is_left(policy, sheets[..at], sheet.parts)
-    }
+    invariant every at, sheet in sheets { each_line_shows_what_is_left(sheets[..at], sheet.parts) }
 
     next = calculate_year(policy, year, edit allowances)
-    prove each_part_counts_first_dollars(policy, sheets, next.parts)
-    prove each_line_shows_what_is_left(policy, sheets, next.parts)
+    prove each_part_keeps_to_its_threshold(sheets, next.parts)
+    prove each_line_shows_what_is_left(sheets, next.parts)
     sheets.push(next)
   }
 
@@ -170,16 +175,8 @@ fn calculate_year(policy: Policy, year: Year, edit allowances: Allowances) -> Ye
   }
 
   claim if succeeds { keeps_to_the_caps(year, result) }
-  claim if succeeds { parts_draw(policy, old allowances, allowances, result.parts) }
-  claim if succeeds {
-    parts_show_what_is_left(policy, old allowances, result.parts)
-  }
-
-  claim if succeeds {
-    every count in 0..=result.parts.size {
-      parts_count_first_dollars(policy, old allowances, result.parts[..count])
-    }
-  }
+  claim if succeeds { parts_draw(old allowances, allowances, result.parts) }
+  claim if succeeds { parts_show_what_is_left(old allowances, result.parts) }
 
   periods = policy.divide(year.dates, year.groups())
   prove follows_what_changes(policy, year, periods)
@@ -187,11 +184,8 @@ fn calculate_year(policy: Policy, year: Year, edit allowances: Allowances) -> Ye
   for at, period in periods {
     invariant parts.size == at and every done in 0..at { parts[done].period == periods[done] }
     invariant every done in 0..at { is_part_step(year, periods, done, parts[done]) }
-    invariant parts_draw(policy, old allowances, allowances, parts)
-    invariant parts_show_what_is_left(policy, old allowances, parts)
-    invariant every count in 0..=parts.size {
-      parts_count_first_dollars(policy, old allowances, parts[..count])
-    }
+    invariant parts_draw(old allowances, allowances, parts)
+    invariant parts_show_what_is_left(old allowances, parts)
 
     prove policy.terms_on(period.dates.first) == period.terms
     prove year.dates.covers(period.dates)
@@ -223,11 +217,11 @@ fn calculate_part(
   }
 
   claim if succeeds {
-    shares_draw(policy, old allowances, allowances, result.shares)
+    shares_draw(periods[at], old allowances, allowances, result.shares)
   }
 
   claim if succeeds {
-    shares_show_what_is_left(policy, old allowances, result.shares)
+    shares_show_what_is_left(periods[at], old allowances, result.shares)
   }
 
   claim if succeeds { is_part_step(year, periods, at, result) }
@@ -261,8 +255,13 @@ fn share_of(
   claim if succeeds { is_right_share(policy, year, item, periods[at], result) }
   claim if succeeds { has_right_fringe(policy, item, periods[at].dates, result) }
   claim if succeeds { is_step(year, item, periods, at, result) }
-  claim if succeeds { shares_draw(policy, old allowances, allowances, [result]) }
-  claim if succeeds { shares_show_what_is_left(policy, old allowances, [result]) }
+  claim if succeeds {
+    shares_draw(periods[at], old allowances, allowances, [result])
+  }
+
+  claim if succeeds {
+    shares_show_what_is_left(periods[at], old allowances, [result])
+  }
 
   period = periods[at]
   match item.kind {
@@ -283,7 +282,15 @@ fn share_of(
       share
     }
     :subaward(key) => {
-      threshold = policy.subaward_threshold else fail Gap.no_threshold
+      if policy.subaward_threshold is :absent { fail Gap.no_threshold }
+      threshold = period.terms.threshold else {
+        if item.dates.days_in(period.dates) == 0 {
+          return Share { charged: 0, eligible: 0, treatment: :allowance(key, 0) }
+        }
+
+        fail Gap.no_threshold_on(first_day_of_a_subaward(year, period.dates))
+      }
+
       charged = proration.cost_share(item.amount, item.dates, period.dates)
       left_before = allowances.left_for(key, threshold)
       eligible = allowances.spend(key, charged, threshold)
@@ -328,11 +335,19 @@ fn fringe_on(salary: Share, rate: FringeRate, is_excluded: Bool) -> Fringe {
   }
 }
 
-// The first of these days on which anyone in the group is paid, whatever order they're listed in.
 fn first_day_paid(year: Year, group: Str, dates: Span) -> Day {
+  first_day_of(year, dates, item => item.kind is :salary(_, some(named)) and named == group)
+}
+
+fn first_day_of_a_subaward(year: Year, dates: Span) -> Day {
+  first_day_of(year, dates, item => item.kind is :subaward(_))
+}
+
+// The first of these days that any such item covers, whatever order they're listed in.
+fn first_day_of(year: Year, dates: Span, is_wanted: fn(Item) -> Bool) -> Day {
   var first = dates.last
   for item in year.items {
-    if item.kind is :salary(_, some(named)) and named == group and item.dates.days_in(dates) > 0 {
+    if is_wanted(item) and item.dates.days_in(dates) > 0 {
       first = min(first, max(item.dates.first, dates.first))
     }
   }

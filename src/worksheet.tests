@@ -117,7 +117,9 @@ test "a salary on a day that the caps leave out is refused, but other costs aren
   expect calculate(policy, [year])[0].totals().eligible == 500
 }
 
-fn with_threshold() -> Policy { Policy { ..sample_policy(), subaward_threshold: 25_000 } }
+fn with_threshold() -> Policy {
+  Policy { ..sample_policy(), subaward_threshold: :fixed(25_000) }
+}
 
 fn subaward(name: Str, amount: Amount) -> (Kind, Text, Amount) { (:subaward(name), name, amount) }
 
@@ -150,6 +152,41 @@ test "the earliest dollars come first even if they're listed last" {
 
   year = Year { dates: span("2027-01-01", "2027-12-31"), items }
   expect part_totals(with_threshold(), [year]).map(totals => totals.eligible) == [25_000, 0]
+}
+
+fn with_thresholds(thresholds: [(Str, Day?, Amount)]) -> Policy {
+  var amounts = Schedule<Amount>()
+  for (first, last, value) in thresholds {
+    expect amounts.add(Dated { first: day(first), last, value })
+  }
+
+  Policy { ..sample_policy(), subaward_threshold: :dated(amounts) }
+}
+
+// The subaward spends 100 a day, and the parts end in June, September and December.
+test "each part goes by its own threshold, and only the first dollars earn overhead" {
+  (before, after, eligible) = each(
+    (Amount(25_000), Amount(50_000), [Usd(18_100), 6900, 9200]),
+    (Amount(25_000), Amount(30_000), [Usd(18_100), 6900, 2700]),
+    (Amount(10_000), Amount(25_000), [Usd(10_000), 0, 0]),
+    (Amount(50_000), Amount(30_000), [Usd(18_100), 9200, 2700]),
+    (Amount(50_000), Amount(25_000), [Usd(18_100), 9200, 0]),
+  )
+  policy = with_thresholds([("2027-01-01", none, before), ("2027-10-01", none, after)])
+  totals = part_totals(policy, [calendar_year(2027, [subaward("a", 36_500)])])
+  expect totals.map(part => part.eligible) == eligible
+}
+
+test "a subaward needs a threshold on just its own days, and the first without one is named" {
+  policy = with_thresholds([("2027-02-01", day("2027-02-28"), 25_000)])
+  dates = span("2027-01-01", "2027-12-31")
+  items = [("a", "2027-02-28"), ("a", "2027-05-01"), ("b", "2027-04-01")].map(((name, date)) => {
+    Item { kind: :subaward(name), name, amount: 1000, dates: span(date, date) }
+  })
+
+  expect part_totals(policy, [Year { dates, items: items[..1] }]).map(totals => totals.eligible)
+    == [0, 1000, 0, 0]
+  expect calculate(policy, [Year { dates, items }]) fails Gap.no_threshold_on(20_909)
 }
 
 // The cap is 225,000, and the faculty's fringe rate is 30% for 2027.
