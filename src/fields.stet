@@ -72,6 +72,9 @@ pub fn unexpected(wanted: Str, found: Str) -> Mistake {
   Mistake { message: "expected {wanted}, but found \"{found}\"" }
 }
 
+// Whether this word is still to come.
+pub fn Fields.has(self, keyword: Str) -> Bool { @words[@at..].any(word => word == keyword) }
+
 // Takes the next word only if it's this one.
 pub fn Fields.accept(edit self, keyword: Str) -> Bool {
   is_next = @words.get(@at) == keyword

@@ -65,6 +65,28 @@ test "a subaward that's spelled two ways has one total and one allowance" with s
   })
 }
 
+test "a higher threshold doesn't reach past a subaward's first dollars" with scenarios {
+  with_tool(() => {
+    write_file(
+      "mine",
+      """
+        fiscal-year-starts 07-01
+        rate 50% from 2027-01-01
+        subaward-threshold 25,000 from 2027-01-01
+        subaward-threshold 50,000 from 2028-01-01
+        year on 2027-01-01
+        subaward Lake 30,000
+        year on 2028-01-01
+        subaward Lake 40,000
+        """,
+    )
+    report = run_command("mine").stdout
+    expect report.contains("2028-01-01  1 day, subaward threshold 50,000.00  ")
+    expect report.contains("20,000.00 - 20,000.00 = 0.00 left")
+    expect report.contains("Eligible\nLake      70,000.00  45,000.00\n\n")
+  })
+}
+
 test "fringe comes after its salary's rows" with scenarios {
   with_tool(() => {
     write_file(

@@ -42,6 +42,9 @@ fn refuse(take message: Text) -> Mistake { Mistake { message } }
 
 const look_alike_advice = "Spell them alike, or give it another name"
 
+const mixed_thresholds =
+  "a subaward threshold with no dates applies on every day, so it has to be the only one"
+
 fn Reader.read_line(edit self, text: Str) {
   var line = Fields(text)
   if line.is_done() { return }
@@ -109,8 +112,22 @@ fn Reader.read_fringe_rate(edit self, edit line: Fields) {
 fn group_name(edit line: Fields) -> Text { names.key(line.word("a group of employees")) }
 
 fn Reader.read_threshold(edit self, edit line: Fields) {
-  if @subaward_threshold is not :absent { fail refuse("the subaward threshold was already given") }
-  @subaward_threshold = :fixed(line.amount())
+  if line.has("from") { return @read_dated_threshold(edit line) }
+  match @subaward_threshold {
+    :absent => @subaward_threshold = :fixed(line.amount())
+    :fixed(_) => fail refuse("the subaward threshold was already given")
+    :dated(_) => fail refuse(mixed_thresholds)
+  }
+}
+
+fn Reader.read_dated_threshold(edit self, edit line: Fields) {
+  value = line.amount()
+  (first, last) = line.open_span()
+  if @subaward_threshold is :absent { @subaward_threshold = :dated(Schedule<Amount>()) }
+  :dated(amounts) = edit @subaward_threshold else fail refuse(mixed_thresholds)
+  if not amounts.add(Dated { first, last, value }) {
+    fail refuse("this threshold's dates overlap another threshold's")
+  }
 }
 
 // Entered as a plain cost, a salary would escape the cap, and a subaward the threshold.

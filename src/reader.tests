@@ -122,6 +122,33 @@ test "there's one threshold, and no way around it" {
     .ends_with("can't be a category")
 }
 
+test "thresholds may be dated, in any order" {
+  threshold = proposal_of("""
+    subaward-threshold 50,000 from 2027-07-01
+    {opening}
+    subaward-threshold 25,000 from 2026-07-01 to 2027-06-29
+    """).policy.subaward_threshold
+  expect threshold.on(day(each("2026-06-30", "2027-06-30"))) is none
+  expect threshold.on(day(each("2026-07-01", "2027-06-29"))) == 25_000
+  expect threshold.on(day(each("2027-07-01", "9999-12-31"))) == 50_000
+}
+
+test "a threshold that's malformed or overlapping is refused" {
+  expect refusal("subaward-threshold 25 000") == `4: expected the end of the line, but found "000"`
+  expect refusal("subaward-threshold 1 to 2027-06-30")
+    == `4: expected the end of the line, but found "to"`
+  expect refusal("subaward-threshold 25 000 from 2027-07-01")
+    == `4: expected "from" and a date, but found "000"`
+  expect refusal("subaward-threshold 1 from 2027-07-01\nsubaward-threshold 1 from 2027-07-01")
+    == "5: this threshold's dates overlap another threshold's"
+}
+
+test "a threshold with no dates can't come before or after a dated one" {
+  (first, second) = each(("1", "2 from 2027-07-01"), ("2 from 2027-07-01", "1"))
+  expect refusal("subaward-threshold {first}\nsubaward-threshold {second}")
+    == "5: a subaward threshold with no dates applies on every day, so it has to be the only one"
+}
+
 test "listing the eligible categories catches a misspelled one" {
   lists = "exclude equipment\neligible travel"
   expect refusal("cost Equipment Laser 5\ncost travel Trip 5\n{lists}") == "accepted"

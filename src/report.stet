@@ -18,7 +18,10 @@ const rounding_note = """
 
 pub fn render(policy: Policy, years: [Year], sheets: [YearSheet]) -> Text {
   var sections: List<Text> = [terms(policy)]
-  for index, year in years { sections.push(year_section(index + 1, year, sheets[index])) }
+  for index, year in years {
+    sections.push(year_section(policy, index + 1, year, sheets[index]))
+  }
+
   sections.push(summary(years, sheets))
   has_fringe = years.any(year => not year.groups().is_empty())
   if has_fringe { sections.push(salary_section(years, sheets)) }
@@ -62,10 +65,10 @@ fn threshold_terms(policy: Policy) -> Text {
 }
 
 // The year is one table, so that the columns of its parts line up.
-fn year_section(number: Int, year: Year, sheet: YearSheet) -> Text {
+fn year_section(policy: Policy, number: Int, year: Year, sheet: YearSheet) -> Text {
   var rows = List<Row>()
   for part in sheet.parts {
-    rows.append(part_rows(year, part))
+    rows.append(part_rows(policy, year, part))
     rows.push([])
   }
 
@@ -73,10 +76,10 @@ fn year_section(number: Int, year: Year, sheet: YearSheet) -> Text {
   "YEAR {number}: {year.dates}\n\n{unicode.format_table(rows, [:left, :left, :right, :right])}"
 }
 
-fn part_rows(year: Year, part: Part) -> List<Row> {
+fn part_rows(policy: Policy, year: Year, part: Part) -> List<Row> {
   period = part.period
   heading = "FY{period.terms.fiscal_year}: {period.dates}"
-  var rows: List<Row> = [[heading, period_terms(period), "Charged", "Eligible"]]
+  var rows: List<Row> = [[heading, period_terms(policy, period), "Charged", "Eligible"]]
   for index, item in year.items {
     if item.dates.days_in(period.dates) > 0 {
       rows.append(share_rows(year, item, period, part.shares[index]))
@@ -93,9 +96,14 @@ fn part_rows(year: Year, part: Part) -> List<Row> {
   rows
 }
 
-fn period_terms(period: Period) -> Text {
-  length = period.dates.days().with_noun("day", "days")
-  if period.terms.cap is some(cap) { "{length}, salary cap {dollars(cap)}" } else { length }
+fn period_terms(policy: Policy, period: Period) -> Text {
+  var text = period.dates.days().with_noun("day", "days")
+  if period.terms.cap is some(cap) { text.add(", salary cap {dollars(cap)}") }
+  if policy.subaward_threshold is :dated(_) and period.terms.threshold is some(threshold) {
+    text.add(", subaward threshold {dollars(threshold)}")
+  }
+
+  text
 }
 
 fn share_rows(year: Year, item: Item, period: Period, share: Share) -> List<Row> {
