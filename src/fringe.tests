@@ -1,19 +1,6 @@
 // The owner's cases for fringe, which fix the report's exact layout. They run the real main.
-import server/scenarios { CommandResult, run_command }
-import ./main
-
-fn expect_run(args: Str, terms: Str, budget: Str, expected: CommandResult) {
-  files = [("terms.txt", terms.bytes), ("budget.txt", budget.bytes)]
-  scenarios.run(main.main, autostart: false, files: files, () => {
-    expect run_command(args) == expected
-  })
-}
-
-fn printed(report: Str) -> CommandResult { CommandResult { stdout: "{report}\n" } }
-
-fn refused(message: Str) -> CommandResult {
-  CommandResult { exit_code: 1, stderr: "overhead: {message}\n" }
-}
+import server/scenarios
+import ./cases { expect_run, printed, refused }
 
 test "fringe follows the cap, at each part's rate" with scenarios {
   terms = """
