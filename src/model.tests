@@ -30,12 +30,14 @@ data Line { what: What, cents: Cents, between: (Offset, Offset)? }
 data Plan { gap: Offset?, cut_to: DayOfYear?, lines: List<Line> }
 type Plans = List<Plan> where 1 <= it.size <= 4
 
-// A rate or a cap, which starts on the day after the one before it. With no value, it repeats that
-// one's. The last one runs on past the end of the grant.
+// A rate, a cap or a threshold, which starts on the day after the one before it. With no value, it
+// repeats that one's. The last one runs on past the end of the grant.
 data Step<T> { extra_days: Offset, value: T?, has_end: Bool }
 
 data Steps<T> { opening: T, steps: List<Step<T>>, is_listed_backward: Bool }
   where 1 <= steps.size <= 6
+
+type Threshold = undated(Cents) | dated(Steps<Cents>)
 
 // Leap days are unusual around 2000 and 2100.
 table Era    | year: Int {
@@ -51,7 +53,7 @@ data Grant {
   fiscal_start: DayOfYear,
   rates: Steps<Rate>,
   caps: Steps<Cents>?,
-  threshold: Cents,
+  threshold: Threshold,
   fringe_rates: [Steps<FringeRate>; 2],  // for each Group
   excludes_fringe: Bool,
 }
@@ -66,6 +68,7 @@ data Proposal {
   rates: List<Entry>,
   caps: List<Entry>,
   threshold: Int?,
+  dated_thresholds: List<Entry>,
   fringe_rates: List<List<Entry>>,  // for each Group
   excludes_fringe: Bool,
   years: List<Year>,
@@ -125,6 +128,10 @@ fn Proposal.fringe_rate(self, group: Group, day: Int) -> Int? {
   value_on(@fringe_rates[Int(group)], day)
 }
 
+fn Proposal.threshold_on(self, day: Int) -> Int? {
+  @threshold else value_on(@dated_thresholds, day)
+}
+
 fn Grant.proposal(self) -> Proposal {
   var spans = List<(Int, Int)>(), next = new_years_day(@era.year) + @start
   for plan in @plans {
@@ -136,11 +143,18 @@ fn Grant.proposal(self) -> Proposal {
 
   whole = (spans[0].0, next - 1)
   caps: List<Entry> = if @caps is some(steps) { entries(steps, whole, cap => cap) } else { [] }
+  dated_thresholds: List<Entry> = if @threshold is :dated(steps) {
+    entries(steps, whole, cents => cents)
+  } else {
+    []
+  }
+
   Proposal {
     fiscal_start: date(new_years_day(2001) + @fiscal_start),
     rates: entries(@rates, whole, rate => rate),
     caps,
-    threshold: @threshold,
+    threshold: if @threshold is :undated(cents) { cents } else { none },
+    dated_thresholds,
     fringe_rates: @fringe_rates.map(steps => entries(steps, whole, rate => rate)),
     excludes_fringe: @excludes_fringe,
     years: List.filled_by(spans.size, at => {
@@ -180,6 +194,10 @@ fn Proposal.file(self) -> Text {
   }
 
   if @threshold is some(cents) { text.add("subaward-threshold {written(cents)}\n") }
+  for threshold in @dated_thresholds {
+    text.add("subaward-threshold {written(threshold.value)} from {threshold.dates()}\n")
+  }
+
   for year in @years {
     text.add("year from {dates(year.days)}\n")
     for item in year.items {
@@ -267,6 +285,7 @@ fn Proposal.ends_a_part(self, year: Year, day: Int) -> Bool {
   @starts_fiscal_year(day + 1)
     or value_on(@rates, day + 1) != value_on(@rates, day)
     or value_on(@caps, day + 1) != value_on(@caps, day)
+    or @threshold_on(day + 1) != @threshold_on(day)
     or Group.all.any(group => {
       @fringe_rate(group, day + 1) != @fringe_rate(group, day)
         and year.items.any(item => item.group() == group)
@@ -281,7 +300,8 @@ data Figures { direct: Int = 0, eligible: Int = 0, overhead: Int = 0 }
 // The report so far, with single spaces and no blank lines, and what's needed for its last tables.
 data Model {
   printed: List<Text> = [],
-  spent: Map<Text, Int> = Map(),  // for each subaward, in the order that they're first listed
+  spent: Map<Text, Int> = Map(),   // for each subaward, in the order that they're first listed
+  earned: Map<Text, Int> = Map(),  // how much of that has earned overhead
   years: List<Figures> = [],
   over_cap: List<Int> = [],
   fringe_over_cap: List<Int> = [],
@@ -347,6 +367,7 @@ fn Model.subaward(edit self, name: Str, spread: Str, charged: Int, threshold: In
   @spent[name] += charged
   left = max(threshold - @spent[name], 0)
   eligible = left_before - left
+  @earned.get_or_insert(name, 0) += eligible
   @print("{name} (subaward) {spread} {written(charged)} {written(eligible)}")
   @print(
     if left_before == 0 {
@@ -376,7 +397,11 @@ fn Model.part(
   cap = value_on(grant.caps, part.0)
   length = (part.1 - part.0 + 1).with_noun("day", "days")
   cap_note = cap.map(cents => ", salary cap {written(cents)}") else ""
-  @print("FY{grant.fiscal_year(part.0)}: {dates(part)} {length}{cap_note} Charged Eligible")
+  threshold_note = value_on(grant.dated_thresholds, part.0)
+      .map(cents => ", subaward threshold {written(cents)}")
+    else ""
+  terms = "{length}{cap_note}{threshold_note}"
+  @print("FY{grant.fiscal_year(part.0)}: {dates(part)} {terms} Charged Eligible")
 
   var figures = Figures {}
   for at, item in year.items {
@@ -401,7 +426,8 @@ fn Model.part(
         (salary + fringe, eligible_salary + eligible_fringe)
       }
       :subaward(is_lake) => {
-        threshold = grant.threshold else panic("a subaward has a threshold")
+        threshold = grant.threshold_on(min(part.1, item.days.1))
+          else panic("every day of a subaward has a threshold")
         @subaward(partners[Int(is_lake)], spread, tally.paid, threshold)
       }
     }
@@ -490,11 +516,17 @@ fn Model.last_tables(edit self, grant: Proposal) {
     @print("All {with_total(all.sum(pay => pay.0), all.sum(pay => pay.1))}")
   }
 
-  if not @spent.is_empty() and grant.threshold is some(threshold) {
+  if not @spent.is_empty() {
     @print("SUBAWARDS, over the whole grant")
     @print("Subaward Charged Eligible")
     for name, cents in copy @spent {
-      @print("{name} {written(cents)} {written(min(cents, threshold))}")
+      eligible = if grant.threshold is some(threshold) {
+        min(cents, threshold)
+      } else {
+        @earned[name]
+      }
+
+      @print("{name} {written(cents)} {written(eligible)}")
     }
   }
 
@@ -522,7 +554,13 @@ fn Proposal.report(self) -> List<Text> {
   model.print(
     if @caps.is_empty() { "Salary cap none" } else { "Salary cap by date, as shown for each part" }
   )
-  model.print("Subaward threshold {@threshold.map(written) else "none"}")
+  model.print(
+    if @dated_thresholds.is_empty() {
+      "Subaward threshold {@threshold.map(written) else "none"}"
+    } else {
+      "Subaward threshold by date, as shown for each part"
+    }
+  )
   model.print("Excluded categories tuition{if @excludes_fringe { ", fringe" } else { "" }}")
   for index in 0..@years.size { model.year(self, index) }
   model.last_tables(self)
@@ -551,6 +589,7 @@ type Hole =
   | cap(entry: u8, days: Offset, is_at_start: Bool)
   | fringe(Group, entry: u8, days: Offset, is_at_start: Bool)
   | threshold
+  | dated_threshold(entry: u8, days: Offset, is_at_start: Bool)
 
 fn shorten(edit schedule: List<Entry>, choice: u8, days: Int, is_at_start: Bool) {
   if schedule.is_empty() { return }
@@ -571,7 +610,10 @@ fn Proposal.gaps(self) -> List<Gap> {
     }
 
     for item in year.items {
-      if item.what is :subaward(_) and @threshold is none { gaps.push(:no_threshold) }
+      if item.what is :subaward(_) and @threshold is none and @dated_thresholds.is_empty() {
+        gaps.push(:no_threshold)
+      }
+
       if item.what is :salary(_, _, _) and not @caps.is_empty() {
         for day in item.days.0..=item.days.1 {
           if value_on(@caps, day) is none { gaps.push(:no_cap(day)) }
@@ -584,7 +626,24 @@ fn Proposal.gaps(self) -> List<Gap> {
     if @days_without_rate(group).min() is some(day) { gaps.push(:no_fringe_rate(group.name, day)) }
   }
 
+  if not @dated_thresholds.is_empty() and @days_without_threshold().min() is some(day) {
+    gaps.push(:no_threshold_on(day))
+  }
+
   gaps
+}
+
+fn Proposal.days_without_threshold(self) -> List<Int> {
+  var days = List<Int>()
+  for year in @years {
+    for item in year.items.filter(item => item.what is :subaward(_)) {
+      for day in item.days.0..=item.days.1 {
+        if @threshold_on(day) is none { days.push(day) }
+      }
+    }
+  }
+
+  days
 }
 
 fn Proposal.days_without_rate(self, group: Group) -> List<Int> {
@@ -611,7 +670,13 @@ test "a hole in the terms is named, unless the budget doesn't fall in it" (
     :fringe(group, entry, days, is_at_start) => {
       shorten(edit proposal.fringe_rates[Int(group)], entry, days, is_at_start)
     }
-    :threshold => proposal.threshold = none
+    :threshold => {
+      proposal.threshold = none
+      proposal.dated_thresholds = []
+    }
+    :dated_threshold(entry, days, is_at_start) => {
+      shorten(edit proposal.dated_thresholds, entry, days, is_at_start)
+    }
   }
 
   printed = printed_report(proposal.file()) catch Gap(gap) {
@@ -653,6 +718,21 @@ test "if no salary names a group, the fringe rates change nothing" (grant: Grant
   proposal = grant.proposal().without_groups()
   bare = Proposal { ..proposal, fringe_rates: [[], []] }
   expect printed_report(proposal.file()) == printed_report(bare.file())
+}
+
+test "dating a threshold that never changes alters only the terms and the headings" (
+  grant: Grant,
+  cents: Cents,
+) {
+  undated = Proposal { ..grant.proposal(), threshold: cents, dated_thresholds: [] }
+  first = undated.years[0].days.0
+  entry = Entry { first, last: first, has_end: false, value: cents }
+  dated = Proposal { ..undated, threshold: none, dated_thresholds: [entry] }
+  expect printed_report(undated.file()) == printed_report(dated.file()).map(line => {
+    line
+      .replace(", subaward threshold {written(cents)}", "")
+      .replace("threshold by date, as shown for each part", "threshold {written(cents)}")
+  })
 }
 
 const example: Str = embed "../examples/terms.txt"
