@@ -1,5 +1,5 @@
 // Works out each year's eligible spending and overhead, and keeps every step for the report.
-part rules, consequences, lemmas
+part rules, consequences, lemmas, subaward_lemmas
 
 import ./allowances { Allowances }
 import ./budget { Item, Year }
@@ -165,6 +165,17 @@ pub fn calculate(policy: Policy, years: [Year]) -> List<YearSheet> {
     sheets.push(next)
   }
 
+  prove every key: Text { earns_between_its_thresholds(sheets, key) } by {
+    grant_earns_between(sheets, key)
+  }
+
+  prove every at, sheet in sheets {
+    if has_one_threshold(policy) { has_threshold_throughout(policy, sheet) }
+  } by {
+    one_threshold_is_in_every_part(policy, years[at], sheet)
+  }
+
+  proof if has_one_threshold(policy) { one_threshold_counts_first_dollars(policy, sheets) }
   sheets
 }
 
