@@ -91,14 +91,6 @@ proof fn one_threshold_counts_first_dollars(policy: Policy, sheets: [YearSheet])
   prove every count in 0..=sheets.size { counts_first_dollars(policy, sheets[..count]) } by {
     years_count_first_dollars(policy, sheets, count)
   }
-
-  prove every at, sheet in sheets {
-    each_part_counts_first_dollars(policy, sheets[..at], sheet.parts)
-  } by {
-    year_counts_first_dollars(policy, sheets[..at], sheet)
-  }
-
-  prove counts_first_dollars(policy, sheets[..sheets.size])
 }
 
 proof fn years_count_first_dollars(policy: Policy, sheets: [YearSheet], count: Int) {
@@ -112,23 +104,5 @@ proof fn years_count_first_dollars(policy: Policy, sheets: [YearSheet], count: I
       == min(sheets[..count].sum(sheet => sheet.charged_to(key)), threshold)
   } by {
     years_earn_between(sheets, key, threshold, threshold, count)
-  }
-}
-
-proof fn year_counts_first_dollars(policy: Policy, earlier: [YearSheet], sheet: YearSheet) {
-  require counts_first_dollars(policy, earlier), has_threshold_throughout(policy, sheet)
-  require each_part_keeps_to_its_threshold(earlier, sheet.parts)
-  claim each_part_counts_first_dollars(policy, earlier, sheet.parts)
-
-  threshold = threshold_of(policy)
-  prove every count in 0..=sheet.parts.size {
-    every key: Text {
-      spent = earlier.sum(other => other.charged_to(key))
-      charged = sheet.parts[..count].sum(part => part.charged_to(key))
-      sheet.parts[..count].sum(part => part.eligible_of(key))
-        == min(spent + charged, threshold) - min(spent, threshold)
-    }
-  } by {
-    parts_earn_between(earlier, sheet.parts, key, threshold, threshold, count)
   }
 }

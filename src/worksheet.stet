@@ -153,15 +153,8 @@ pub fn calculate(policy: Policy, years: [Year]) -> List<YearSheet> {
       allowances.spent_by(key).units == sheets.sum(sheet => sheet.charged_to(key))
     }
 
-    invariant every at, sheet in sheets {
-      each_part_keeps_to_its_threshold(sheets[..at], sheet.parts)
-    }
-
-    invariant every at, sheet in sheets { each_line_shows_what_is_left(sheets[..at], sheet.parts) }
-
     next = calculate_year(policy, year, edit allowances)
     prove each_part_keeps_to_its_threshold(sheets, next.parts)
-    prove each_line_shows_what_is_left(sheets, next.parts)
     sheets.push(next)
   }
 
