@@ -67,3 +67,19 @@ awk '
 ' long > grouped
 "$PROGRAM" grouped > grouped.out
 expect_totals grouped.out '2,093,250,000.00 2,030,750,000.00 2,030,750,000.00 4,124,000,000.00'
+
+# The long budget, with a threshold that rises each year, to 100 short of what a subaward will have
+# spent by that year's end. So 400 of each year's 500 is eligible.
+awk '
+  $1 == "subaward-threshold" { next }
+  $1 == "year" { print "subaward-threshold " (500 * ++count - 100) " from " $3 }
+  { print }
+' long > rising
+"$PROGRAM" rising > rising.out
+expect_totals rising.out '1,093,250,000.00 1,038,250,000.00 1,038,250,000.00 2,131,500,000.00'
+
+# The largest subaward, with a threshold that changes every day, and is a dollar short on the last.
+sed 's/^salary-cap/subaward-threshold/; s/^salary Ada \(.*\) 100%/subaward Lake \1/' restless > wavering
+"$PROGRAM" wavering > wavering.out
+expect_totals wavering.out \
+  '1,000,000,000,000,000.00 999,999,999,999,999.00 9,999,999,999,999,990.00 10,999,999,999,999,990.00'
