@@ -46,7 +46,7 @@ The files are plain text, and are read as one, so an office can keep its terms i
 | `rate` | A negotiated rate. With no `to`, it lasts until the next one starts. Every day of the budget needs one. |
 | `salary-cap` | A cap on annual salary, dated as a rate is. Leave these out if the sponsor has none. Otherwise every day of salary needs one. |
 | `fringe` | A group of employees and its rate of fringe benefits, from 0% to 100%, dated as a rate is. Every day of a salary that names the group needs one. |
-| `subaward-threshold` | How much of each subaward earns overhead. It's required if there's a subaward. |
+| `subaward-threshold` | How much of each subaward earns overhead, dated as a rate is. With no dates it applies on every day, and has to be the only one. Every day of a subaward needs one. |
 | `exclude` | Categories that earn no overhead. All others do. |
 | `eligible` | Optional. Once you list these, a category that's in neither list is refused, which catches misspellings. |
 | `year` | A budget year of up to twelve months, followed by its lines. Years go in date order. |
@@ -62,8 +62,8 @@ Two subawards, or the groups of two `fringe` lines, are refused if their names d
 punctuation or spaces, as "postdoc" and "post-doc" do.
 
 ## The arithmetic
-- A budget year is divided wherever the fiscal year, the rate or the cap changes, or the fringe rate
-  of a group that one of that year's salaries names.
+- A budget year is divided wherever the fiscal year, the rate, the cap or the subaward threshold
+  changes, or the fringe rate of a group that one of that year's salaries names.
 - A cost or a subaward is spread evenly over its calendar days.
 - A salary is charged at the lesser of the salary and the cap, times the share of time, times the
   days worked over the days in the twelve months that begin with the budget year (365 or 366).
@@ -73,21 +73,39 @@ punctuation or spaces, as "postdoc" and "post-doc" do.
   a direct cost in the category `fringe`. Fringe on salary above the cap is shown, but not charged.
 - Overhead is rounded the same way, once for each part. A year's overhead is the sum of its parts'.
 
+### When the subaward threshold changes
+    subaward-threshold 25,000 from 2026-07-01 to 2027-06-30
+    subaward-threshold 50,000 from 2027-07-01
+
+The dates can't overlap. Each part goes by the threshold in force there, which its heading shows. A
+subaward's allowance in a part is that threshold, less all that the subaward has spent since the grant
+began, whether or not that earned overhead. So with these thresholds:
+
+| Spent by June 30, 2027 | Eligible by then | Allowance from July 1 |
+|-|-|-|
+| 18,000 | 18,000 | 32,000 |
+| 30,000 | 25,000 | 20,000 |
+| 60,000 | 25,000 | none |
+
+If the threshold falls, overhead that was already earned stays. If a day of a subaward has no
+threshold, the budget is refused, and the earliest such day is named. Other days need none.
+
 ## What's proved
 These hold for every calculation that finishes. The claims are on `calculate` in src/worksheet.stet
 and in the modules that it calls, and src/rules.stet defines their terms. src/consequences.stet
 proves two rules about fringe that follow from them.
 
 **Dates**
-- Every day of a budget year is in exactly one part, which has the rate and the cap in force that day.
-- A year is divided where the fiscal year, the rate or the cap changes, or the fringe rate of a
-  group that one of its salaries names, and nowhere else.
+- Every day of a budget year is in exactly one part, which has the rate, the cap and the subaward
+  threshold in force that day.
+- A year is divided where the fiscal year, the rate, the cap or the threshold changes, or the fringe
+  rate of a group that one of its salaries names, and nowhere else.
 - The fiscal year changes on its starting month and day, and on no other. The twelve months that a
   salary is divided by run to the day before their anniversary. (That's only tested for a budget
   year that starts in 9999.)
 - The calculation refuses a budget just when one of its days has no rate, a day of salary has no cap
   (if there are any caps), a day of a salary that names a group has no rate for that group, or
-  there's a subaward and no threshold.
+  a day of a subaward has no threshold.
 
 **Costs and overhead**
 - The parts of a cost or a subaward add up to exactly its amount, and each is within a cent of its
@@ -119,10 +137,12 @@ the year. Each line is judged by itself, even if one person has several.
   parts'.
 
 **Subawards**
-- By the end of each part of each year, a subaward's eligible spending since the grant began is the
-  lesser of its spending since then and the threshold.
-- The allowance that a line starts with is what's left of the threshold after that subaward's earlier
-  years, parts and lines. The line is eligible up to that amount.
+- The allowance that a line starts with is what's left of its part's threshold after that subaward's
+  spending in earlier years, parts and lines. The line is eligible up to that amount.
+- Over the whole grant, a subaward's eligible spending is never more than the highest threshold that
+  it's charged under. It's at least the lesser of its spending and the lowest one.
+- If the threshold has no dates, then by the end of each part of each year, a subaward's eligible
+  spending since the grant began is the lesser of its spending since then and the threshold.
 
 ## What's only tested
 The proofs start from the terms and the budget once they've been read, and stop at the figures that
@@ -130,13 +150,15 @@ are handed to the report.
 - Reading the files, refusing bad lines and the exit codes are tested by examples. Splitting a line
   into words, and matching names, are also tested on generated input. Matching decides which costs
   are excluded, which lines are one subaward and which group a salary is in, so the proofs above
-  take those as given. Checking `fringe` against the `eligible` list is part of reading.
+  take those as given. Checking `fringe` against the `eligible` list is part of reading, and so is
+  refusing names that look alike.
 - Printing the report is tested, along with the sums that it gathers itself: the "All" rows, salary
   plus fringe, and each subaward's totals. On generated budgets, every line of it is compared with a
   day-by-day model (src/model.tests), and so are the day and the group that a refusal names. Column
   layout rests on examples.
 - That fringe rates change nothing in the report unless a salary names a group is tested on
-  generated budgets.
+  generated budgets. So is that dating a threshold which never changes alters only the report's terms
+  and headings.
 
 ## What's checked as it runs
 That no sum overflows, and that the years reach the calculation in date order, are checked on every
