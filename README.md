@@ -95,17 +95,23 @@ These hold for every calculation that finishes. The claims are on `calculate` in
 and in the modules that it calls, and src/rules.stet defines their terms. src/consequences.stet
 proves two rules about fringe that follow from them.
 
+Two jobs that these rules rely on are only tested:
+- Matching names, which decides what's excluded, which lines are one subaward and which group a
+  salary is in.
+- Looking up a day's dated threshold, or a group's fringe rate. The search by date is proved, but
+  not that it's given the right list and day. For overhead rates and caps, that's proved too.
+
 **Dates**
 - Every day of a budget year is in exactly one part, which has the rate, the cap and the subaward
   threshold in force that day.
 - A year is divided where the fiscal year, the rate, the cap or the threshold changes, or the fringe
   rate of a group that one of its salaries names, and nowhere else.
-- The fiscal year changes on its starting month and day, and on no other. The twelve months that a
-  salary is divided by run to the day before their anniversary. (That's only tested for a budget
-  year that starts in 9999.)
-- The calculation refuses a budget just when one of its days has no rate, a day of salary has no cap
-  (if there are any caps), a day of a salary that names a group has no rate for that group, or
-  a day of a subaward has no threshold.
+- The fiscal year changes on its starting month and day, and on no other.
+- A salary is spread over the 365 or 366 days of the twelve months that begin with its budget year.
+  (For a year that starts in 9999, that's only tested.)
+- The calculation refuses a budget if a day lacks something that it needs, and for no other reason.
+  Every day needs a rate, and a subaward's days need a threshold. A salary's days need a cap, if
+  there are any caps, and a fringe rate, if it names a group.
 
 **Costs and overhead**
 - The parts of a cost or a subaward add up to exactly its amount, and each is within a cent of its
@@ -115,10 +121,10 @@ proves two rules about fringe that follow from them.
   eligible totals are the sums of its lines', with their fringe, and a year's totals are the sums of
   its parts'.
 
-**Salaries.** What's allowed is the lesser of the salary and the cap, times the share of time and of
-the year. Each line is judged by itself, even if one person has several.
-- Over a year, a line is charged exactly what's allowed, rounded once to the nearest cent, however
-  often the cap changes.
+**Salaries.** What's allowed is the lesser of the salary and the cap, times the share of time, for
+the days worked. Each line is judged by itself, so one person's lines can add up to more than the cap.
+- Over its budget year, a line is charged exactly what's allowed, rounded once to the nearest cent,
+  however often the cap changes.
 - In each part, it's charged within a cent of what's allowed, and only what's charged is eligible.
 - In a part where the salary is at or under the cap, there's no excess. In any other, the cap that
   the line shows is the one in force.
@@ -127,35 +133,34 @@ the year. Each line is judged by itself, even if one person has several.
 
 **Fringe**
 - A salary that names a group has fringe in each part that it's paid in, and no other line has any.
-- In each part, that's the charged salary times the rate that its own group has on every day of the
-  part, to the nearest cent. It's a direct cost, and is eligible unless `fringe` is excluded.
+- A group's rate is the same throughout a part. Fringe there is the charged salary times that rate,
+  to the nearest cent. It's a direct cost, and is eligible unless `fringe` is excluded.
 - The fringe on the excess is worked out the same way, and is in no direct, eligible or overhead
-  total. However high a salary is, its fringe in a part is less than a cent and a half above the
-  group's rate on the cap, for that share of time and of the year.
+  total.
+- However high a salary is, it's charged no more fringe than a salary at the cap would be, apart
+  from rounding of less than a cent and a half in each part.
 - Naming a group changes nothing in what any salary, cost or subaward is charged over its year.
 - A line's salary and fringe for a year, and a year's fringe on the excess, are the sums of their
   parts'.
 
 **Subawards**
-- The allowance that a line starts with is what's left of its part's threshold after that subaward's
-  spending in earlier years, parts and lines. The line is eligible up to that amount.
+- In each part, a line is eligible up to what's left of the threshold there, after all that its
+  subaward has spent in earlier years, parts and lines.
 - Over the whole grant, a subaward's eligible spending is never more than the highest threshold that
   it's charged under. It's at least the lesser of its spending and the lowest one.
-- If the threshold has no dates, then by the end of each part of each year, a subaward's eligible
-  spending since the grant began is the lesser of its spending since then and the threshold.
+- If the threshold has no dates, a subaward's first dollars are eligible, up to the threshold, and no
+  later ones are. That holds at the end of every part.
 
 ## What's only tested
 The proofs start from the terms and the budget once they've been read, and stop at the figures that
 are handed to the report.
 - Reading the files, refusing bad lines and the exit codes are tested by examples. Splitting a line
-  into words, and matching names, are also tested on generated input. Matching decides which costs
-  are excluded, which lines are one subaward and which group a salary is in, so the proofs above
-  take those as given. Checking `fringe` against the `eligible` list is part of reading, and so is
-  refusing names that look alike.
+  into words, and matching names, are also tested on generated input. Checking `fringe` against the
+  `eligible` list is part of reading, and so is refusing names that look alike.
 - Printing the report is tested, along with the sums that it gathers itself: the "All" rows, salary
   plus fringe, and each subaward's totals. On generated budgets, every line of it is compared with a
-  day-by-day model (src/model.tests), and so are the day and the group that a refusal names. Column
-  layout rests on examples.
+  day-by-day model (src/model.tests), and so are the day and the group that a refusal names. The
+  model looks up thresholds and fringe rates for itself. Column layout rests on examples.
 - That fringe rates change nothing in the report unless a salary names a group is tested on
   generated budgets. So is that dating a threshold which never changes alters only the report's terms
   and headings.
