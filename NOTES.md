@@ -1,12 +1,7 @@
 # Notes
 
 ## Open questions about the spec
-- **When the threshold rises, does spending that was over the old one count against the new one?**
-  It does, since only a subaward's first dollars earn overhead (rule 3). Say that 30,000 is spent
-  under a threshold of 25,000, which then rises to 50,000. The next 20,000 earns overhead, for 45,000
-  in all. Counting only what has earned overhead would allow 25,000, and reach the 55,000th dollar.
-- **When the threshold falls, is overhead that was earned under the old one taken back?** It isn't,
-  since each part goes by its own threshold. A subaward that's past the new one just earns no more.
+None.
 
 ## Rules that must always hold
 1. When a cost is divided by date, its parts add back up to the cent.
@@ -37,6 +32,8 @@ The owner has decided these:
 - Each salary line is judged by itself, since "Postdoc" may be several people. So one name's lines
   may add up to more than 100%, and each has the whole cap.
 - Each subaward has one allowance, which doesn't renew from year to year.
+- When the threshold rises, spending that was over the old one counts against the new one. When it
+  falls, overhead that was already earned stays.
 - Salary above the cap is no direct cost.
 - A year is divided where a rate, a cap or the threshold changes, even if that's no fiscal year
   boundary.
