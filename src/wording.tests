@@ -1,0 +1,85 @@
+// The owner's cases for words and names that could be misread.
+import server/scenarios
+import ./cases { expect_run, printed, refused }
+
+const not_a_category = "looks like a date, a limit or a note, and this line only lists categories. "
+  + "Begin a note with a space and a #, or put a category in double quotes"
+
+test "an exclusion can't be dated" with scenarios {
+  terms = """
+    fiscal-year-starts 01-01
+    rate 50% from 2026-07-01
+    exclude tuition from 2028-01-01
+    """
+  budget = """
+    year from 2027-01-01 to 2027-12-31
+      cost tuition "Ben" 10,000.00
+    """
+  message = "terms.txt:3: \"from\" {not_a_category}"
+  expect_run("terms.txt budget.txt", terms, budget, refused(message))
+}
+
+test "a note with no space before its # excludes nothing" with scenarios {
+  terms = """
+    fiscal-year-starts 01-01
+    rate 50% from 2026-07-01
+    exclude equipment tuition# travel earns overhead
+    """
+  budget = """
+    year from 2027-01-01 to 2027-12-31
+      cost travel "Fieldwork" 2,000.00
+    """
+  message = "terms.txt:3: \"tuition#\" {not_a_category}"
+  expect_run("terms.txt budget.txt", terms, budget, refused(message))
+}
+
+test "a number, a hyphenated word or anything in quotes is still a category" with scenarios {
+  terms = """
+    fiscal-year-starts 01-01
+    rate 50% from 2026-07-01
+    exclude 5200 "equipment over 5000" add-on "over"  # from 2028-01-01
+    """
+  budget = """
+    year from 2027-01-01 to 2027-12-31
+      cost 5200 "Stipends" 4,000.00
+      cost "equipment over 5000" "Microscope" 48,000.00
+      cost equipment "Laptop" 2,000.00
+      cost add-on "Warranty" 300.00
+      cost over "Other" 100.00
+    """
+  report = """
+    TERMS
+
+      Fiscal year starts   January 1
+      Salary cap           none
+      Subaward threshold   none
+      Excluded categories  5200, equipment over 5000, add-on, over
+
+    YEAR 1: 2027-01-01 to 2027-12-31
+
+    FY2027: 2027-01-01 to 2027-12-31              365 days                Charged  Eligible
+      Stipends (5200, excluded)                   4,000.00               4,000.00      0.00
+      Microscope (equipment over 5000, excluded)  48,000.00             48,000.00      0.00
+      Laptop (equipment)                          2,000.00               2,000.00  2,000.00
+      Warranty (add-on, excluded)                 300.00                   300.00      0.00
+      Other (over, excluded)                      100.00                   100.00      0.00
+      Direct costs                                                      54,400.00  2,000.00
+      Overhead                                    2,000.00 x 50%         1,000.00
+
+    Year 1 in all
+      Direct costs                                                      54,400.00
+      Eligible                                                                     2,000.00
+      Overhead                                                           1,000.00
+      Total                                       54,400.00 + 1,000.00  55,400.00
+
+    SUMMARY
+
+    Year  Dates                        Direct  Eligible  Overhead      Total
+    1     2027-01-01 to 2027-12-31  54,400.00  2,000.00  1,000.00  55,400.00
+    All   2027-01-01 to 2027-12-31  54,400.00  2,000.00  1,000.00  55,400.00
+
+    Costs are divided by calendar days. A part may be a cent away from its own
+    arithmetic, so that the parts add back up to the cost.
+    """
+  expect_run("terms.txt budget.txt", terms, budget, printed(report))
+}
