@@ -412,3 +412,105 @@ test "fringe is checked against the lists of categories, once a salary names a g
   expect refusal("salary Ada 5 20%\nfringe faculty 30% from 2027-01-01\neligible travel")
     == "accepted"
 }
+
+// What someone may write to qualify a line, or to remark on it.
+table Aside | written: Str {
+  since     | "from 2028-01-01"
+  until     | "To June"
+  one_day   | "ON 2028-01-01"
+  bare_date | "2028-01-01"
+  over      | "over 5000"
+  under     | "Under 5000"
+  above     | "above 5k"
+  below     | "below 5k"
+  sign      | ">5000"
+  dollars   | "$5,000"
+  slashes   | "// travel earns overhead"
+  dash      | "\u{2014} but not travel"
+  brackets  | "(but not travel)"
+}
+
+test "no kind of line takes in a date, a limit or a note that follows its end" {
+  line = each(
+    "rate 52% from 2028-01-01 to 2028-12-31",
+    "salary-cap 5 from 2028-01-01 to 2028-12-31",
+    "fringe staff 5% from 2028-01-01 to 2028-12-31",
+    "subaward-threshold 5 from 2028-01-01 to 2028-12-31",
+    "exclude tuition",
+    "eligible travel",
+    "year from 2028-01-01 to 2028-12-31",
+    "salary Ada 5 20% on 2027-03-04",
+    "subaward Lake 5 on 2027-03-04",
+    "cost travel Trip 5 on 2027-03-04",
+  )
+  aside = each(Aside.all).written
+  expect proposal_of("{opening}\n{line} # {aside}") == proposal_of("{opening}\n{line}")
+  expect refusal("{line} {aside}").starts_with("4: ")
+  expect refusal("{line}# {aside}").starts_with("4: ")
+}
+
+// Words on either side of the rule for what needs quotes in a list of categories.
+table Listed  | written: Str               | needs_quotes: Bool {
+  word        | "tuition"                  | false
+  hyphenated  | "add-on"                   | false
+  longer      | "overtime"                 | false
+  limit       | "equipment>5k"             | false
+  number      | "5200"                     | false
+  account     | "5200-100-1"               | false
+  long_code   | "2028-01-011"              | false
+  lettered    | "fy28-01-01"               | false
+  accented    | "\u{e9}quipement"          | false
+  okina       | "\u{2bb}ohana"             | false
+  han         | "\u{5b66}\u{8cbb}"         | false
+  arabic_five | "\u{665}"                  | false
+  pasted_word | "\u{200b}rent"             | false
+  since       | "from"                     | true
+  until       | "TO"                       | true
+  one_day     | "oN"                       | true
+  over        | "Over"                     | true
+  under       | "under"                    | true
+  above       | "above"                    | true
+  below       | "be\u{ad}low"              | true
+  date        | "2028-01-01"               | true
+  no_such_day | "2028-02-30"               | true
+  pasted_date | "2028\u{2011}01\u{2011}01" | true
+  hash_inside | "tuition#2"                | true
+  hash_at_end | "tuition#"                 | true
+  slashes     | "//"                       | true
+  sign        | ">5000"                    | true
+  euros       | "\u{20ac}5000"             | true
+  numero      | "\u{2116}5"                | true
+}
+
+data Entry { listed: Listed, is_quoted: Bool }
+type Entries = List<Entry> where 1 <= it.size <= 4
+
+fn Entry.written(self) -> Text {
+  if @is_quoted { "\"{@listed.written}\"" } else { @listed.written }
+}
+
+fn expect_list_as_meant(keyword: Str, entries: [Entry]) {
+  line = "{keyword} {entries.map(entry => entry.written()).join(" ")}"
+  if entries.first_where(entry => entry.listed.needs_quotes and not entry.is_quoted)
+      is some(first) {
+    expect refusal(line).starts_with("4: \"{first.listed.written}\" ")
+    return
+  }
+
+  var reader = Reader()
+  reader.read(line)
+  expect reader.excluded.union(reader.eligible)
+    == Set.of(entries.map(entry => names.key(entry.listed.written)))
+}
+
+test "a list has just the categories that were meant, or its first other word is named" (
+  entries: Entries,
+) {
+  expect_list_as_meant(each("exclude", "eligible"), entries)
+}
+
+test "any word can be a category, in quotes or on a cost line" {
+  listed = each(Listed.all)
+  expect_list_as_meant("exclude", [Entry { listed, is_quoted: each(false, true) }])
+  expect refusal("cost {listed.written} Kit 5") == "accepted"
+}
