@@ -76,6 +76,9 @@ The rest:
 - A cost is refused if its category differs from an excluded one only in punctuation or spaces, or
   if each of its words is excluded by itself, unless the category is listed as `eligible`.
 - Two subawards whose names differ only in punctuation or spaces are refused.
+- An unquoted word in a list is judged as it reads. Invisible characters and the length of a dash
+  don't matter, and letters and digits may be in any script. A date's shape is enough, so 2028-02-30
+  is refused. Such a word is named ahead of any other bad category on its line.
 - Several `exclude` lines add up to one list, and so do several `eligible` lines.
 - Two separate subawards to one institution need different names, or they share an allowance.
 - If several lines of one subaward fall in the same part, they use its allowance in the order listed,

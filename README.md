@@ -61,6 +61,17 @@ don't matter, and nor do curly or straight apostrophes, the length of a dash or 
 Two subawards, or the groups of two `fringe` lines, are refused if their names differ only in
 punctuation or spaces, as "postdoc" and "post-doc" do.
 
+### Lists of categories
+An `exclude` or `eligible` line only lists categories, which hold for the whole grant and for any
+amount. It's refused, and the first such word is named, if a word that isn't in quotes:
+- is `from`, `to`, `on`, `over`, `under`, `above` or `below`, in any case;
+- is shaped like 2028-01-01, with four digits, two and two;
+- has a `#` inside it or at its end, since a comment's `#` has to begin a word;
+- or begins with neither a letter nor a digit, as `//` and `>5000` do.
+
+Any other word is a category, and so is anything in quotes. So `exclude tuition until 1/1/2028` lists
+three categories, and excludes tuition in every year.
+
 ## The arithmetic
 - A budget year is divided wherever the fiscal year, the rate, the cap or the subaward threshold
   changes, or the fringe rate of a group that one of that year's salaries names.

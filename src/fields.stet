@@ -6,7 +6,8 @@ import ./money { Amount, Percent }
 // What's wrong with the input, in words for the user.
 pub data Mistake { message: Text }
 
-pub type Fields { words: List<Text>, at: Size = 0 }
+// `quoted` has the positions of the words that were in quotes.
+pub type Fields { words: List<Text>, quoted: Set<Int>, at: Size = 0 }
 
 pub fn Fields.new(line: Str) -> Fields {
   // What looks like the next line would become part of this one's comment, or of its list.
@@ -16,20 +17,21 @@ pub fn Fields.new(line: Str) -> Fields {
     }
   }
 
-  var words = List<Text>(), rest = unicode.trim(line)
+  var words = List<Text>(), quoted = Set<Int>(), rest = unicode.trim(line)
   while not rest.is_empty() and not rest.starts_with("#") {
     (word, after) = first_word(rest)
+    if is_straight_quote(rest[0]) { quoted.add(words.size) }
     words.push(word)
     rest = unicode.trim(after)
   }
 
-  Fields { words }
+  Fields { words, quoted }
 }
 
 // Returns the word, and what follows it. Quotes count only around a whole word, so that two
 // apostrophes can't hide what's between them.
 fn first_word(text: Str) -> (Str, Str) {
-  if text[0] is '"' | '\'' {
+  if is_straight_quote(text[0]) {
     (word, some(after)) = text[1..].cut(text[0]) else fail stray_quote()
     if after.chars.first() is some(next) and not next.is_space() { fail stray_quote() }
     return (word, after)
@@ -53,6 +55,8 @@ fn stray_quote() -> Mistake {
   }
 }
 
+fn is_straight_quote(byte: u8) -> Bool { byte is '"' | '\'' }
+
 fn is_curly_quote(char: Char) -> Bool { char is '\u{2018}'..='\u{201f}' | '\u{ab}' | '\u{bb}' }
 
 fn is_line_break(char: Char) -> Bool {
@@ -74,6 +78,16 @@ pub fn unexpected(wanted: Str, found: Str) -> Mistake {
 
 // Whether this word is still to come.
 pub fn Fields.has(self, keyword: Str) -> Bool { @words[@at..].any(word => word == keyword) }
+
+// The words still to come that aren't in quotes.
+pub fn Fields.unquoted(self) -> List<Text> {
+  var found = List<Text>()
+  for at in @at..@words.size {
+    if not @quoted.has(at) { found.push(@words[at]) }
+  }
+
+  found
+}
 
 // Takes the next word only if it's this one.
 pub fn Fields.accept(edit self, keyword: Str) -> Bool {

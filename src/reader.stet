@@ -1,4 +1,5 @@
 // Reads the input files. README.md describes their format.
+import unicode
 import ./budget { Item, Kind, Year }
 import ./days { FiscalStart, Span }
 import ./fields { Fields, Mistake }
@@ -149,9 +150,36 @@ fn category(edit line: Fields) -> Text {
 }
 
 fn categories(edit line: Fields) -> List<Text> {
+  if line.unquoted().first_where(word => is_aside(word)) is some(word) {
+    fail refuse(
+      "\"{word}\" looks like a date, a limit or a note, and this line only lists categories. "
+        + "Begin a note with a space and a #, or put a category in double quotes"
+    )
+  }
+
   var all: List<Text> = [category(edit line)]
   while not line.is_done() { all.push(category(edit line)) }
   all
+}
+
+// Whether a word in a list was likelier meant to qualify it, or to remark on it.
+fn is_aside(word: Str) -> Bool {
+  name = names.key(word)
+  name is "from" | "to" | "on" | "over" | "under" | "above" | "below"
+    or is_shaped_like_a_date(name)
+    or name.has('#')
+    or not begins_with_letter_or_digit(word)
+}
+
+// It needn't be a day that exists.
+fn is_shaped_like_a_date(word: Str) -> Bool {
+  word.split('-').map(part => part.size) == [4, 2, 2]
+    and word.bytes.all(byte => byte.is_digit() or byte == '-')
+}
+
+fn begins_with_letter_or_digit(word: Str) -> Bool {
+  unicode.trim_where(word, unicode.is_default_ignorable).chars.first() is some(first)
+    and (unicode.is_letter(first) or unicode.is_digit(first))
 }
 
 fn Reader.read_year(edit self, edit line: Fields) {
