@@ -83,3 +83,19 @@ test "a number, a hyphenated word or anything in quotes is still a category" wit
     """
   expect_run("terms.txt budget.txt", terms, budget, printed(report))
 }
+
+test "a name without its accents gets no second allowance" with scenarios {
+  terms = """
+    fiscal-year-starts 01-01
+    rate 50% from 2026-07-01
+    subaward-threshold 25,000.00
+    """
+  budget = """
+    year from 2027-01-01 to 2027-12-31
+      subaward "Université de Montréal" 30,000.00
+      subaward "Universite de Montreal" 30,000.00
+    """
+  message = "budget.txt:3: \"Universite de Montreal\" looks like the subaward "
+    + "\"Université de Montréal\". Spell them alike, or give it another name"
+  expect_run("terms.txt budget.txt", terms, budget, refused(message))
+}
