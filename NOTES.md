@@ -23,7 +23,10 @@ None.
 11. Every day of a subaward gets the threshold that's in force that day. If there's none, the budget
     is refused.
 12. A budget with no dated threshold prints exactly what it did before thresholds could be dated,
-    unless it's refused for look-alike groups.
+    unless it's refused for look-alike groups, or has a spelling that rule 7 or 13 deals with.
+13. Two spellings that differ only in case, accents, apostrophes, punctuation or spaces never give a
+    subaward two allowances, hide a group's rate or escape an exclusion, unless that spelling is
+    listed as eligible. They're one name, or they're refused.
 
 ## Other rules
 The owner has decided these:
@@ -37,7 +40,6 @@ The owner has decided these:
 - Salary above the cap is no direct cost.
 - A year is divided where a rate, a cap or the threshold changes, even if that's no fiscal year
   boundary.
-- Two `fringe` lines whose groups differ only in punctuation or spaces are refused.
 
 Thresholds:
 - The dates of thresholds can't overlap.
@@ -72,10 +74,12 @@ The rest:
   a salary's running total takes the parts within the cap first, and then any where the pay and the
   capped pay lie between the same two cents. Of those, the earliest are the ones rounded up.
 - "salary", "subaward" and their plurals can't be categories, since a cost would skip their rules.
-  Nor can a category have a comma or a semicolon.
-- A cost is refused if its category differs from an excluded one only in punctuation or spaces, or
-  if each of its words is excluded by itself, unless the category is listed as `eligible`.
-- Two subawards whose names differ only in punctuation or spaces are refused.
+  Punctuation doesn't get round that, but an accent makes another word, such as "salariés". Nor can a
+  category have a comma or a semicolon.
+- A cost is refused if each word of its category is excluded by itself, or looks like a word that
+  is, unless the category is listed as `eligible`.
+- Greek's iota subscript is both an accent and, as in capitals, a letter. So "ᾳ" is the same as "αι",
+  and looks like "α". An accent that's typed after its letter, as in "u¨", is still an accent.
 - An unquoted word in a list is judged as it reads. Invisible characters and the length of a dash
   don't matter, and letters and digits may be in any script. A date's shape is enough, so 2028-02-30
   is refused. Such a word is named ahead of any other bad category on its line.

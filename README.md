@@ -56,10 +56,21 @@ The files are plain text, and are read as one, so an office can keep its terms i
 
 A `salary`, `subaward` or `cost` covers its whole year, unless it ends with `on DATE` or
 `from DATE to DATE`. Both ends are included. Put a name in straight double quotes if it has a space
-or an apostrophe. In categories and in the names of groups and subawards, case and extra spaces
-don't matter, and nor do curly or straight apostrophes, the length of a dash or invisible characters.
-Two subawards, or the groups of two `fringe` lines, are refused if their names differ only in
-punctuation or spaces, as "postdoc" and "post-doc" do.
+or an apostrophe.
+
+### Names
+In categories and in the names of groups and subawards, case and extra spaces don't matter, and nor
+do curly or straight apostrophes, the length of a dash or invisible characters.
+
+Names that differ only in accents, punctuation or spaces are look-alikes, as "postdoc" and "post-doc"
+are, or "Montréal" and "Montreal". They're refused, and both are named, if they are:
+- two subawards;
+- the groups of two `fringe` lines;
+- or an excluded category and one that's charged, unless that one is itself excluded or eligible.
+
+An accent is a mark that Unicode can separate from a Latin, Greek or Cyrillic letter. So "ø" and "o"
+stay different, as do "ü" and "ue", names with and without a symbol such as "®", and names that
+differ in another script's marks. Each of those gets its own allowance or rate, with no warning.
 
 ### Lists of categories
 An `exclude` or `eligible` line only lists categories, which hold for the whole grant and for any

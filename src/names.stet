@@ -21,9 +21,36 @@ fn as_typed(char: Char) -> Char {
   }
 }
 
-// A key without its punctuation and spaces. If two keys have one outline, only their author knows
-// whether they're the same. Symbols stay, since "equipment<5k" is no slip for "equipment>5k".
-pub fn outline(name_key: Str) -> Text {
+const iota_subscript = "\u{345}"
+
+// The keys that a name could be taken for, which is nearly always just its own. But Greek's iota
+// subscript is a letter in a key, as it is in capitals, and may also be left off as an accent.
+pub fn readings(name: Str) -> List<Text> {
+  letters = unicode.nfd(name)
+  if not letters.contains(iota_subscript) { return [key(name)] }
+  [key(name), key(letters.replace(iota_subscript, ""))]
+}
+
+// If two keys have one outline, only their author knows whether they're the same.
+pub fn outline(name_key: Str) -> Text { without_accents(without_punctuation(name_key)) }
+
+// Other scripts keep their marks, which may be vowels or make another consonant.
+fn without_accents(name_key: Str) -> Text {
+  var kept = "", takes_accents = false
+  for char in unicode.nfd(name_key).chars {
+    is_mark = unicode.category(char).label[0] == 'M'
+    if not is_mark {
+      takes_accents = unicode.script(char) is :latin | :greek | :cyrillic
+    }
+
+    if not (is_mark and takes_accents) { kept.push_char(char) }
+  }
+
+  kept
+}
+
+// Spaces go too. Symbols stay, since "equipment<5k" is no slip for "equipment>5k".
+pub fn without_punctuation(name_key: Str) -> Text {
   var kept = ""
   for char in name_key.chars {
     if is_letter_digit_or_symbol(char) { kept.push_char(char) }

@@ -21,6 +21,7 @@ pub type Reader {
   groups: Map<Text, Text> = Map(),  // each one that has a fringe rate, by its outline
   excluded: Set<Text> = Set(),
   eligible: Set<Text> = Set(),
+  readings: Map<Text, Set<Text>> = Map(),  // what each category's spellings could be taken for
   subaward_threshold: Threshold = :absent,
   subawards: Map<Text, Text> = Map(),  // each one's first spelling, by its outline
   years: List<Year> = [],
@@ -59,8 +60,8 @@ fn Reader.read_line(edit self, text: Str) {
     "salary-cap" => @read_cap(edit line)
     "fringe" => @read_fringe_rate(edit line)
     "subaward-threshold" => @read_threshold(edit line)
-    "exclude" => @excluded.extend(categories(edit line))
-    "eligible" => @eligible.extend(categories(edit line))
+    "exclude" => @excluded.extend(@categories(edit line))
+    "eligible" => @eligible.extend(@categories(edit line))
     "year" => @read_year(edit line)
     "salary" => @read_salary(edit line)
     "subaward" => @read_subaward(edit line)
@@ -96,12 +97,15 @@ fn Reader.read_cap(edit self, edit line: Fields) {
 }
 
 fn Reader.read_fringe_rate(edit self, edit line: Fields) {
-  group = group_name(edit line)
+  name = group_name(edit line)
+  group = names.key(name)
   value = FringeRate.of(line.percent()) else fail refuse("a fringe rate can't be above 100%")
   (first, last) = line.open_span()
-  earlier = @groups.get_or_insert(names.outline(group), group)
-  if earlier != group {
-    fail refuse("\"{group}\" looks like the group \"{earlier}\". {look_alike_advice}")
+  for reading in names.readings(name) {
+    earlier = @groups.get_or_insert(names.outline(reading), group)
+    if earlier != group {
+      fail refuse("\"{group}\" looks like the group \"{earlier}\". {look_alike_advice}")
+    }
   }
 
   edit rates = @fringe_rates.get_or_insert(group, Schedule<FringeRate>())
@@ -110,7 +114,7 @@ fn Reader.read_fringe_rate(edit self, edit line: Fields) {
   }
 }
 
-fn group_name(edit line: Fields) -> Text { names.key(line.word("a group of employees")) }
+fn group_name(edit line: Fields) -> Text { line.word("a group of employees") }
 
 fn Reader.read_threshold(edit self, edit line: Fields) {
   if line.has("from") { return @read_dated_threshold(edit line) }
@@ -132,8 +136,9 @@ fn Reader.read_dated_threshold(edit self, edit line: Fields) {
 }
 
 // Entered as a plain cost, a salary would escape the cap, and a subaward the threshold.
-fn category(edit line: Fields) -> Text {
-  name = names.key(line.word("a category"))
+fn Reader.category(edit self, edit line: Fields) -> Text {
+  word = line.word("a category")
+  name = names.key(word)
   if name.has(',') {
     fail refuse("separate categories with spaces, and not with commas")
   }
@@ -142,14 +147,15 @@ fn category(edit line: Fields) -> Text {
     fail refuse("separate categories with spaces, and not with semicolons")
   }
 
-  if names.outline(name) is "salary" | "salaries" | "subaward" | "subawards" {
+  if names.without_punctuation(name) is "salary" | "salaries" | "subaward" | "subawards" {
     fail refuse("\"{name}\" has its own rules and its own kind of line, so it can't be a category")
   }
 
+  @readings.get_or_insert(name, Set()).extend(names.readings(word))
   name
 }
 
-fn categories(edit line: Fields) -> List<Text> {
+fn Reader.categories(edit self, edit line: Fields) -> List<Text> {
   if line.unquoted().first_where(word => is_aside(word)) is some(word) {
     fail refuse(
       "\"{word}\" looks like a date, a limit or a note, and this line only lists categories. "
@@ -157,8 +163,8 @@ fn categories(edit line: Fields) -> List<Text> {
     )
   }
 
-  var all: List<Text> = [category(edit line)]
-  while not line.is_done() { all.push(category(edit line)) }
+  var all: List<Text> = [@category(edit line)]
+  while not line.is_done() { all.push(@category(edit line)) }
   all
 }
 
@@ -200,7 +206,7 @@ fn Reader.read_salary(edit self, edit line: Fields) {
   name = line.word("a person's name")
   annual = line.amount()
   effort = Effort.of(line.percent()) else fail refuse("a share of time can't be above 100%")
-  group: Text? = if line.accept("fringe") { group_name(edit line) } else { none }
+  group: Text? = if line.accept("fringe") { names.key(group_name(edit line)) } else { none }
   @add_item(edit line, :salary(effort, group), name, annual)
 }
 
@@ -208,16 +214,18 @@ fn Reader.read_subaward(edit self, edit line: Fields) {
   name = line.word("a subaward's name")
   amount = line.amount()
   key = names.key(name)
-  earlier = @subawards.get_or_insert(names.outline(key), name)
-  if names.key(earlier) != key {
-    fail refuse("\"{name}\" looks like the subaward \"{earlier}\". {look_alike_advice}")
+  for reading in names.readings(name) {
+    earlier = @subawards.get_or_insert(names.outline(reading), name)
+    if names.key(earlier) != key {
+      fail refuse("\"{name}\" looks like the subaward \"{earlier}\". {look_alike_advice}")
+    }
   }
 
   @add_item(edit line, :subaward(key), name, amount)
 }
 
 fn Reader.read_cost(edit self, edit line: Fields) {
-  kind = Kind.cost(category(edit line))
+  kind = Kind.cost(@category(edit line))
   name = line.word("a description")
   amount = line.amount()
   @add_item(edit line, kind, name, amount)
@@ -245,7 +253,11 @@ fn Reader.check_categories(self) {
     if @excluded.has(name) { fail refuse("\"{name}\" is both eligible and excluded") }
   }
 
-  excluded_by_outline = Map.of(@excluded.keys(), name => (names.outline(name), name))
+  var excluded_by_outline = Map<Text, Text>()
+  for name in @excluded {
+    for reading in @readings_of(name) { excluded_by_outline[names.outline(reading)] = name }
+  }
+
   for index, year in @years {
     for item in year.items {
       name: Str = match item.kind {
@@ -262,17 +274,24 @@ fn Reader.check_categories(self) {
   }
 }
 
+// A salary's fringe has a category that no line needs to spell.
+fn Reader.readings_of(self, category: Str) -> List<Text> {
+  @readings.get(category)?.keys() else [category]
+}
+
 // A category that's in neither list earns overhead, so it mustn't be a slip for an excluded one.
-// Unless the eligible ones are listed too, only a slip in punctuation or quoting can be told.
+// Unless the eligible ones are listed too, only accents, punctuation or quoting can show that.
 fn Reader.doubt_about(self, unlisted: Str, excluded_by_outline: Map<Text, Text>) -> Text? {
   if not @eligible.is_empty() { return "is neither eligible nor excluded" }
-  if excluded_by_outline.get(names.outline(unlisted)) is some(excluded) {
-    return "looks like the excluded \"{excluded}\". {look_alike_advice}"
-  }
+  for reading in @readings_of(unlisted) {
+    if excluded_by_outline.get(names.outline(reading)) is some(excluded) {
+      return "looks like the excluded \"{excluded}\". {look_alike_advice}"
+    }
 
-  if unlisted.split(' ').all(word => excluded_by_outline.has(names.outline(word))) {
-    return "isn't excluded, though each of its words is. "
-      + "Put it in double quotes in the exclude line, or give it another name"
+    if reading.split(' ').all(word => excluded_by_outline.has(names.outline(word))) {
+      return "isn't excluded, though each of its words is. "
+        + "Put it in double quotes in the exclude line, or give it another name"
+    }
   }
 
   none

@@ -583,7 +583,7 @@ table Syllable | spellings: [Str] {
   e            | ["e", "E", "\u{e9}", "\u{c8}", "e\u{302}", "\u{1ec7}", "\u{1eb9}\u{301}"]
   o            | ["o", "\u{d6}", "\u{151}", "o.", "\u{f4} "]
   o_slash      | ["\u{f8}", "\u{d8}", "\u{1ff}"]
-  u            | ["u", "\u{fc}", "U\u{308}", "-u"]
+  u            | ["u", "\u{fc}", "U\u{308}", "u\u{a8}", "-u"]
   sharp_s      | ["ss", "\u{df}", "SS", "\u{15f}\u{161}", "s s"]
   apostrophe   | ["b", "b'", "B\u{2019}", "b\u{2bb}"]
   omega        | ["\u{3c9}", "\u{3ce}", "\u{3a9}", "\u{1ff7}"]
