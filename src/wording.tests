@@ -99,3 +99,72 @@ test "a name without its accents gets no second allowance" with scenarios {
     + "\"Université de Montréal\". Spell them alike, or give it another name"
   expect_run("terms.txt budget.txt", terms, budget, refused(message))
 }
+
+test "excluding fringe by a longer name is refused" with scenarios {
+  terms = """
+    fiscal-year-starts 01-01
+    rate 50% from 2026-07-01
+    fringe faculty 30% from 2026-07-01
+    exclude "fringe benefits"
+    """
+  budget = """
+    year from 2027-01-01 to 2027-12-31
+      salary "Ada Reyes" 100,000.00 100% fringe faculty
+    """
+  message = `year 1 has the category "fringe", which isn't excluded, though "fringe benefits" is. `
+    + `Write "exclude fringe" if it earns no overhead. `
+    + `If it does, write "eligible fringe", and list the other eligible categories too`
+  expect_run("terms.txt budget.txt", terms, budget, refused(message))
+}
+
+test "listing fringe as eligible settles it" with scenarios {
+  terms = """
+    fiscal-year-starts 01-01
+    rate 50% from 2026-07-01
+    fringe faculty 30% from 2026-07-01
+    exclude "fringe benefits"
+    eligible fringe
+    """
+  budget = """
+    year from 2027-01-01 to 2027-12-31
+      salary "Ada Reyes" 100,000.00 100% fringe faculty
+    """
+  report = """
+    TERMS
+
+      Fiscal year starts   January 1
+      Salary cap           none
+      Subaward threshold   none
+      Excluded categories  fringe benefits
+
+    YEAR 1: 2027-01-01 to 2027-12-31
+
+    FY2027: 2027-01-01 to 2027-12-31  365 days                   Charged    Eligible
+      Ada Reyes (salary)              100,000.00 x 100%       100,000.00  100,000.00
+      Ada Reyes (fringe, faculty)     100,000.00 x 30%         30,000.00   30,000.00
+      Direct costs                                            130,000.00  130,000.00
+      Overhead                        130,000.00 x 50%         65,000.00
+
+    Year 1 in all
+      Direct costs                                            130,000.00
+      Eligible                                                            130,000.00
+      Overhead                                                 65,000.00
+      Total                           130,000.00 + 65,000.00  195,000.00
+
+    SUMMARY
+
+    Year  Dates                         Direct    Eligible   Overhead       Total
+    1     2027-01-01 to 2027-12-31  130,000.00  130,000.00  65,000.00  195,000.00
+    All   2027-01-01 to 2027-12-31  130,000.00  130,000.00  65,000.00  195,000.00
+
+    SALARY AND FRINGE, charged to the grant
+
+    Year  Person         Salary     Fringe       Total
+    1     Ada Reyes  100,000.00  30,000.00  130,000.00
+    All              100,000.00  30,000.00  130,000.00
+
+    Costs are divided by calendar days. A part may be a cent away from its own
+    arithmetic, so that the parts add back up to the cost.
+    """
+  expect_run("terms.txt budget.txt", terms, budget, printed(report))
+}
