@@ -641,3 +641,53 @@ test "an accent isn't doubted in a category that's listed as eligible, or isn't 
   )
   expect refusal(lines) == "accepted"
 }
+
+// What may be written on either side of "fringe", in the name of a category.
+table Affix | written: Str {
+  nothing   | ""
+  plural    | "s"
+  spaced    | " benefits "
+  hyphened  | "-staff-"
+  joined    | "Employee"
+  stop      | "."
+}
+
+table FringeSpelling | written: Str {
+  lower              | "fringe"
+  upper              | "FRINGE"
+  accented           | "fring\u{e9}"
+  pasted             | "frin\u{ad}ge"
+}
+
+table FringeCharge | line: Str {
+  by_group         | "salary Ada 5 20% fringe faculty"
+  by_cost          | "cost Fringe Ada 5"
+  in_a_later_year  | "year on 2028-01-01\ncost fringe Ada 5"
+}
+
+test "if an exclusion mentions fringe, fringe earns overhead only when it's listed as eligible" (
+  before: Affix,
+  spelling: FringeSpelling,
+  after: Affix,
+  charge: FringeCharge,
+) {
+  category = "{before.written}{spelling.written}{after.written}"
+  lines = "{charge.line}\nexclude tuition \"{category}\" rent"
+  if names.key(category) == "fringe" {
+    expect refusal(lines) == "accepted"
+    return
+  }
+
+  expect refusal("{lines}\n{each("", "eligible travel")}").contains("\"{names.key(category)}\"")
+  expect proposal_of("{opening}\n{lines}\nexclude fringe").policy.excluded.has("fringe")
+  expect not proposal_of("{opening}\n{lines}\neligible fringe").policy.excluded.has("fringe")
+}
+
+test "fringe isn't doubted if none is charged, or no exclusion mentions it" {
+  lines = each(
+    "exclude \"fringe benefits\"\nfringe faculty 30% from 2027-01-01\nsalary Ada 5 20%",
+    "exclude \"fringe benefits\"\ncost \"fringe benefits\" Ada 5\ncost travel Trip 5",
+    "exclude benefits \"staff ring equipment\"\nsalary Ada 5 20% fringe faculty",
+  )
+  expect refusal(lines) == "accepted"
+}
