@@ -1,7 +1,9 @@
 # Notes
 
 ## Open questions about the spec
-None.
+- **Does "patent infringement" have "fringe" in its name?** It's taken to, so that "fringes" and
+  "EmployeeFringe" are caught too. Excluding it refuses a budget that charges fringe, until `fringe`
+  is listed. Matching only at the start of a word would spare it, and miss "EmployeeFringe".
 
 ## Rules that must always hold
 1. When a cost is divided by date, its parts add back up to the cent.
@@ -23,7 +25,8 @@ None.
 11. Every day of a subaward gets the threshold that's in force that day. If there's none, the budget
     is refused.
 12. A budget with no dated threshold prints exactly what it did before thresholds could be dated,
-    unless it's refused for look-alike groups, or has a spelling that rule 7 or 13 deals with.
+    unless it's refused for look-alike groups, or has a date or a note in a list, an exclusion that
+    only mentions fringe, or a spelling that rule 13 deals with.
 13. Two spellings that differ only in case, accents, apostrophes, punctuation or spaces never give a
     subaward two allowances, hide a group's rate or escape an exclusion, unless that spelling is
     listed as eligible. They're one name, or they're refused.
@@ -59,6 +62,8 @@ Fringe:
   days when nobody in that group is paid. Overhead is rounded in each part, so that can move it.
 - Once a salary names a group, `fringe` is checked against the `exclude` and `eligible` lists as a
   cost's category is.
+- An exclusion that mentions fringe is doubted even if the fringe comes to 0.00, or the word has an
+  accent. If there are several, the first is named.
 - A `cost fringe` line is charged as well, and is left out of the table of salary and fringe.
 - That table has a row for every salary line, with or without a group. It, and the fringe columns of
   the table of salary above the cap, appear only if some salary names a group.

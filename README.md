@@ -83,6 +83,11 @@ amount. It's refused, and the first such word is named, if a word that isn't in 
 Any other word is a category, and so is anything in quotes. So `exclude tuition until 1/1/2028` lists
 three categories, and excludes tuition in every year.
 
+Fringe is excluded only by the name `fringe`. So if a salary names a group or there's a `cost fringe`
+line, and an excluded category has "fringe" anywhere in its name, as "fringe benefits" does, the budget
+is refused until `fringe` itself is in one of the lists. Other names, such as "benefits", aren't
+recognized, and leave fringe earning overhead.
+
 ## The arithmetic
 - A budget year is divided wherever the fiscal year, the rate, the cap or the subaward threshold
   changes, or the fringe rate of a group that one of that year's salaries names.

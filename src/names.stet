@@ -35,7 +35,7 @@ pub fn readings(name: Str) -> List<Text> {
 pub fn outline(name_key: Str) -> Text { without_accents(without_punctuation(name_key)) }
 
 // Other scripts keep their marks, which may be vowels or make another consonant.
-fn without_accents(name_key: Str) -> Text {
+pub fn without_accents(name_key: Str) -> Text {
   var kept = "", takes_accents = false
   for char in unicode.nfd(name_key).chars {
     is_mark = unicode.category(char).label[0] == 'M'

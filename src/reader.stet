@@ -258,6 +258,7 @@ fn Reader.check_categories(self) {
     for reading in @readings_of(name) { excluded_by_outline[names.outline(reading)] = name }
   }
 
+  var checked = Set<Text>()
   for index, year in @years {
     for item in year.items {
       name: Str = match item.kind {
@@ -266,7 +267,7 @@ fn Reader.check_categories(self) {
         :salary(_, none) | :subaward(_) => continue
       }
 
-      if @eligible.has(name) or @excluded.has(name) { continue }
+      if @eligible.has(name) or @excluded.has(name) or not checked.add(name) { continue }
       if @doubt_about(name, excluded_by_outline) is some(doubt) {
         fail refuse("year {index + 1} has the category \"{name}\", which {doubt}")
       }
@@ -280,9 +281,30 @@ fn Reader.readings_of(self, category: Str) -> List<Text> {
 }
 
 // A category that's in neither list earns overhead, so it mustn't be a slip for an excluded one.
-// Unless the eligible ones are listed too, only accents, punctuation or quoting can show that.
 fn Reader.doubt_about(self, unlisted: Str, excluded_by_outline: Map<Text, Text>) -> Text? {
-  if not @eligible.is_empty() { return "is neither eligible nor excluded" }
+  if @eligible.is_empty() and @near_miss(unlisted, excluded_by_outline) is some(doubt) {
+    return doubt
+  }
+
+  if unlisted == budget.fringe_category and @exclusion_that_mentions(unlisted) is some(excluded) {
+    return "isn't excluded, though \"{excluded}\" is. "
+      + `Write "exclude fringe" if it earns no overhead. `
+      + `If it does, write "eligible fringe", and list the other eligible categories too`
+  }
+
+  if @eligible.is_empty() { none } else { "is neither eligible nor excluded" }
+}
+
+fn Reader.exclusion_that_mentions(self, word: Str) -> Text? {
+  for name in @excluded {
+    if names.without_accents(name).contains(word) { return name }
+  }
+
+  none
+}
+
+// With no eligible list, only a slip in accents, punctuation or quoting can be told.
+fn Reader.near_miss(self, unlisted: Str, excluded_by_outline: Map<Text, Text>) -> Text? {
   for reading in @readings_of(unlisted) {
     if excluded_by_outline.get(names.outline(reading)) is some(excluded) {
       return "looks like the excluded \"{excluded}\". {look_alike_advice}"
