@@ -168,3 +168,72 @@ test "listing fringe as eligible settles it" with scenarios {
     """
   expect_run("terms.txt budget.txt", terms, budget, printed(report))
 }
+
+test "a grave or an acute accent that's typed alone is an apostrophe" with scenarios {
+  terms = """
+    fiscal-year-starts 01-01
+    rate 50% from 2026-07-01
+    fringe "dean's staff" 10% from 2026-01-01
+    fringe "dean´s staff" 20% from 2027-01-01
+    subaward-threshold 25,000.00
+    exclude "children's care"
+    """
+  budget = """
+    year from 2027-01-01 to 2027-12-31
+      subaward "Hawai'i" 10,000.00
+      subaward "Hawai`i" 10,000.00
+      subaward "Hawai´i" 10,000.00
+      salary "Cy Lund" 100,000.00 100% fringe "dean's staff"
+      cost "children´s care" "Nursery" 1,000.00
+    """
+  report = """
+    TERMS
+
+      Fiscal year starts   January 1
+      Salary cap           none
+      Subaward threshold   25,000.00
+      Excluded categories  children's care
+
+    YEAR 1: 2027-01-01 to 2027-12-31
+
+    FY2027: 2027-01-01 to 2027-12-31       365 days                                   Charged    Eligible
+      Hawai'i (subaward)                   10,000.00                                10,000.00   10,000.00
+        allowance                          25,000.00 - 10,000.00 = 15,000.00 left
+      Hawai`i (subaward)                   10,000.00                                10,000.00   10,000.00
+        allowance                          15,000.00 - 10,000.00 = 5,000.00 left
+      Hawai´i (subaward)                   10,000.00                                10,000.00    5,000.00
+        allowance                          5,000.00 - 5,000.00 = 0.00 left
+      Cy Lund (salary)                     100,000.00 x 100%                       100,000.00  100,000.00
+      Cy Lund (fringe, dean's staff)       100,000.00 x 20%                         20,000.00   20,000.00
+      Nursery (children's care, excluded)  1,000.00                                  1,000.00        0.00
+      Direct costs                                                                 151,000.00  145,000.00
+      Overhead                             145,000.00 x 50%                         72,500.00
+
+    Year 1 in all
+      Direct costs                                                                 151,000.00
+      Eligible                                                                                 145,000.00
+      Overhead                                                                      72,500.00
+      Total                                151,000.00 + 72,500.00                  223,500.00
+
+    SUMMARY
+
+    Year  Dates                         Direct    Eligible   Overhead       Total
+    1     2027-01-01 to 2027-12-31  151,000.00  145,000.00  72,500.00  223,500.00
+    All   2027-01-01 to 2027-12-31  151,000.00  145,000.00  72,500.00  223,500.00
+
+    SALARY AND FRINGE, charged to the grant
+
+    Year  Person       Salary     Fringe       Total
+    1     Cy Lund  100,000.00  20,000.00  120,000.00
+    All            100,000.00  20,000.00  120,000.00
+
+    SUBAWARDS, over the whole grant
+
+    Subaward    Charged   Eligible
+    Hawai'i   30,000.00  25,000.00
+
+    Costs are divided by calendar days. A part may be a cent away from its own
+    arithmetic, so that the parts add back up to the cost.
+    """
+  expect_run("terms.txt budget.txt", terms, budget, printed(report))
+}
