@@ -585,7 +585,7 @@ table Syllable | spellings: [Str] {
   o_slash      | ["\u{f8}", "\u{d8}", "\u{1ff}"]
   u            | ["u", "\u{fc}", "U\u{308}", "u\u{a8}", "-u"]
   sharp_s      | ["ss", "\u{df}", "SS", "\u{15f}\u{161}", "s s"]
-  apostrophe   | ["b", "b'", "B\u{2019}", "b\u{2bb}"]
+  apostrophe   | ["b", "b'", "B\u{2019}", "b\u{2bb}", "b`", "B\u{b4}"]
   omega        | ["\u{3c9}", "\u{3ce}", "\u{3a9}", "\u{1ff7}"]
   cyrillic_i   | ["\u{438}", "\u{439}", "\u{419}"]
   registered   | ["\u{ae}"]
@@ -690,4 +690,30 @@ test "fringe isn't doubted if none is charged, or no exclusion mentions it" {
     "exclude benefits \"staff ring equipment\"\nsalary Ada 5 20% fringe faculty",
   )
   expect refusal(lines) == "accepted"
+}
+
+// The marks that are typed for an apostrophe, and each character that Unicode makes into one of
+// them.
+fn apostrophes() -> List<Char> {
+  typed = ["'", "`", "\u{b4}", "\u{2018}", "\u{2019}", "\u{2bb}", "\u{2bc}"]
+  var found = List<Char>()
+  for code in 0..=0xffff {
+    char = Char.of(u32(code)) else continue
+    if typed.has(unicode.nfc("{char}")) or typed.has(unicode.nfkc("{char}")) { found.push(char) }
+  }
+
+  found
+}
+
+test "any apostrophe is the same as any other, and looks like none" {
+  all = apostrophes()
+  for first in all {
+    for second in all {
+      expect_everywhere("Hawai{first}i", "Hawai{second}i", :one_name)
+      expect_everywhere("{first}Iolani deans{second}", "{second}Iolani deans{first}", :one_name)
+    }
+
+    expect_everywhere("Hawai{first}i", "Hawaii", :look_alikes)
+    expect_everywhere("Universite{first}", "Universit\u{e9}", :look_alikes)
+  }
 }
