@@ -98,7 +98,7 @@ The rest:
   most 1,000,000,000,000,000.00. Fringe that's worked out from a salary doesn't count toward that.
 - Any kind of space separates words, even a no-break one. Straight quotes, double or single, count
   only around a whole word, and are refused elsewhere. So is a word that begins with a curly quote.
-  A backslash is an ordinary character.
+  A backslash is an ordinary character, and `` ` `` and `´` never count as quotes.
 - A `#` that begins a word starts a comment.
 - Lines end with LF or CR LF. Any other line break within a line, such as a lone CR, is refused.
 - Only the first mistake in the input is reported, and no figures are printed.

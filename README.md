@@ -60,7 +60,8 @@ or an apostrophe.
 
 ### Names
 In categories and in the names of groups and subawards, case and extra spaces don't matter, and nor
-do curly or straight apostrophes, the length of a dash or invisible characters.
+do the length of a dash or invisible characters. An apostrophe may be straight or curly, an ʻokina,
+`` ` `` or `´`. Other letters that resemble one, such as "ʿ", are letters like any other.
 
 Names that differ only in accents, punctuation or spaces are look-alikes, as "postdoc" and "post-doc"
 are, or "Montréal" and "Montreal". They're refused, and both are named, if they are:
