@@ -237,3 +237,19 @@ test "a grave or an acute accent that's typed alone is an apostrophe" with scena
     """
   expect_run("terms.txt budget.txt", terms, budget, printed(report))
 }
+
+test "a Turkish name in capitals gets no second allowance" with scenarios {
+  terms = """
+    fiscal-year-starts 01-01
+    rate 50% from 2026-07-01
+    subaward-threshold 25,000.00
+    """
+  budget = """
+    year from 2027-01-01 to 2027-12-31
+      subaward "Sabancı University" 30,000.00
+      subaward "SABANCI UNIVERSITY" 30,000.00
+    """
+  message = "budget.txt:3: \"SABANCI UNIVERSITY\" looks like the subaward "
+    + "\"Sabancı University\". Spell them alike, or give it another name"
+  expect_run("terms.txt budget.txt", terms, budget, refused(message))
+}
