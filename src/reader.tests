@@ -581,6 +581,7 @@ test "every accented letter looks like its bare one" {
 // A piece of a name, in spellings that differ only in case, accents, punctuation or spaces.
 table Syllable | spellings: [Str] {
   e            | ["e", "E", "\u{e9}", "\u{c8}", "e\u{302}", "\u{1ec7}", "\u{1eb9}\u{301}"]
+  i            | ["i", "I", "\u{131}", "\u{130}", "\u{ee}", "\u{131}\u{301}"]
   o            | ["o", "\u{d6}", "\u{151}", "o.", "\u{f4} "]
   o_slash      | ["\u{f8}", "\u{d8}", "\u{1ff}"]
   u            | ["u", "\u{fc}", "U\u{308}", "u\u{a8}", "-u"]
@@ -716,4 +717,31 @@ test "any apostrophe is the same as any other, and looks like none" {
     expect_everywhere("Hawai{first}i", "Hawaii", :look_alikes)
     expect_everywhere("Universite{first}", "Universit\u{e9}", :look_alikes)
   }
+}
+
+test "no letter in another case makes another name" {
+  for code in 0..=0x1ffff {
+    char = Char.of(u32(code)) else continue
+    if not unicode.is_lower(char) and not unicode.is_upper(char) { continue }
+    name = "x{char}x"
+    for recased in [unicode.upper(name), unicode.lower(name)] {
+      if recased == name { continue }
+      for place in Place.all {
+        expect (name, place.outcome(name, recased)) is (_, :one_name | :look_alikes)
+      }
+    }
+  }
+}
+
+test "the dot on an i is an accent, and plain I and i are one letter" {
+  (first, second) = each(
+    ("Sabancı", "SABANCI"),
+    ("Sabancı", "Sabanci"),
+    ("Boğaziçi", "BOĞAZİÇİ"),
+    ("araştırmacı", "ARAŞTIRMACI"),
+    ("ekipman", "EKİPMAN"),
+    ("ı", "İ"),
+  )
+  expect_everywhere(first, second, :look_alikes)
+  expect_everywhere("ekipman", "EKIPMAN", :one_name)
 }
