@@ -73,6 +73,9 @@ An accent is a mark that Unicode can separate from a Latin, Greek or Cyrillic le
 stay different, as do "ü" and "ue", names with and without a symbol such as "®", and names that
 differ in another script's marks. Each of those gets its own allowance or rate, with no warning.
 
+The dot on an i is an accent too. Plain "I" and "i" are the same letter, and Turkish "ı" and "İ" only
+look like it. So "Sabancı" and "SABANCI" are refused together, as are "ekipman" and "EKİPMAN".
+
 ### Lists of categories
 An `exclude` or `eligible` line only lists categories, which hold for the whole grant and for any
 amount. It's refused, and the first such word is named, if a word that isn't in quotes:

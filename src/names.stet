@@ -36,7 +36,10 @@ pub fn readings(name: Str) -> List<Text> {
 // If two keys have one outline, only their author knows whether they're the same.
 pub fn outline(name_key: Str) -> Text { without_accents(without_punctuation(name_key)) }
 
-// Other scripts keep their marks, which may be vowels or make another consonant.
+const dotless_i = '\u{131}'
+
+// The dot on an i is an accent too, which Turkish may leave off. Other scripts keep their marks,
+// which may be vowels or make another consonant.
 pub fn without_accents(name_key: Str) -> Text {
   var kept = "", takes_accents = false
   for char in unicode.nfd(name_key).chars {
@@ -45,7 +48,8 @@ pub fn without_accents(name_key: Str) -> Text {
       takes_accents = unicode.script(char) is :latin | :greek | :cyrillic
     }
 
-    if not (is_mark and takes_accents) { kept.push_char(char) }
+    if is_mark and takes_accents { continue }
+    kept.push_char(if char == dotless_i { 'i' } else { char })
   }
 
   kept
