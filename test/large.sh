@@ -83,3 +83,16 @@ sed 's/^salary-cap/subaward-threshold/; s/^salary Ada \(.*\) 100%/subaward Lake 
 "$PROGRAM" wavering > wavering.out
 expect_totals wavering.out \
   '1,000,000,000,000,000.00 999,999,999,999,999.00 9,999,999,999,999,990.00 10,999,999,999,999,990.00'
+
+# The long budget, with accents in every subaward's name, and 100,000 more exclusions. Every
+# exclusion is searched for "fringe", which mustn't be done again for each salary.
+awk '
+  BEGIN {
+    printf "exclude"
+    for (n = 0; n < 100000; n++) printf " matériel" n
+    print ""
+  }
+  { sub(/Partner/, "Université"); print }
+' grouped > accented
+"$PROGRAM" accented > accented.out
+expect_totals accented.out '2,093,250,000.00 2,030,750,000.00 2,030,750,000.00 4,124,000,000.00'
