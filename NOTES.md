@@ -4,6 +4,8 @@
 - **Does "patent infringement" have "fringe" in its name?** It's taken to, so that "fringes" and
   "EmployeeFringe" are caught too. Excluding it refuses a budget that charges fringe, until `fringe`
   is listed. Matching only at the start of a word would spare it, and miss "EmployeeFringe".
+- **Are 1/1/2028 and 2028-1-1 shaped like a date?** They're taken not to be, since no line accepts
+  them as one, and account codes can look like that. So in a list they're categories.
 
 ## Rules that must always hold
 1. When a cost is divided by date, its parts add back up to the cent.
@@ -54,8 +56,9 @@ Thresholds:
 Fringe:
 - The dates of fringe rates can't overlap within one group.
 - Look-alike groups are refused even if no salary names either, as overlapping rates are.
-- Groups' names print as categories do. The words and the punctuation that a category can't have are
-  allowed in a group's name, and excluding a group's name excludes no fringe.
+- Groups' names print as categories do, in lower case, even in a refusal for look-alikes. The words
+  and the punctuation that a category can't have are allowed in a group's name, and excluding a
+  group's name excludes no fringe.
 - The refusal for a missing fringe rate names the group, and the earliest day on which any of its
   lines has none.
 - A year is divided wherever the rate of a group that it names changes, starts or runs out, even on

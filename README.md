@@ -68,6 +68,7 @@ are, or "Montréal" and "Montreal". They're refused, and both are named, if they
 - two subawards;
 - the groups of two `fringe` lines;
 - or an excluded category and one that's charged, unless that one is itself excluded or eligible.
+  If there's an `eligible` list, it's simply refused for being in neither list.
 
 An accent is a mark that Unicode can separate from a Latin, Greek or Cyrillic letter. So "ø" and "o"
 stay different, as do "ü" and "ue", names with and without a symbol such as "®", and names that
@@ -88,8 +89,9 @@ Any other word is a category, and so is anything in quotes. So `exclude tuition 
 three categories, and excludes tuition in every year.
 
 Fringe is excluded only by the name `fringe`. So if a salary names a group or there's a `cost fringe`
-line, and an excluded category has "fringe" anywhere in its name, as "fringe benefits" does, the budget
-is refused until `fringe` itself is in one of the lists. Other names, such as "benefits", aren't
+line, and an excluded category has "fringe" anywhere in its name, as "fringe benefits" does, the
+budget is refused until `fringe` itself is in one of the lists. If that starts an `eligible` list, the
+other categories that earn overhead have to be listed too. Other names, such as "benefits", aren't
 recognized, and leave fringe earning overhead.
 
 ## The arithmetic
@@ -186,8 +188,11 @@ the days worked. Each line is judged by itself, so one person's lines can add up
 The proofs start from the terms and the budget once they've been read, and stop at the figures that
 are handed to the report.
 - Reading the files, refusing bad lines and the exit codes are tested by examples. Splitting a line
-  into words, and matching names, are also tested on generated input. Checking `fringe` against the
-  `eligible` list is part of reading, and so is refusing names that look alike.
+  into words, refusing dates and notes in a list, and doubting an exclusion that mentions fringe are
+  also tested on generated input. Checking `fringe` against the `eligible` list is part of reading.
+- That two spellings of a name are one name or are refused is tested for subawards, groups and
+  exclusions: on generated names, on each accented Latin, Greek and Cyrillic letter, on each letter
+  that has a case, and on each pair of apostrophes.
 - Printing the report is tested, along with the sums that it gathers itself: the "All" rows, salary
   plus fringe, and each subaward's totals. On generated budgets, every line of it is compared with a
   day-by-day model (src/model.tests), and so are the day and the group that a refusal names. The
