@@ -1,35 +1,23 @@
 # Notes
 
-## Open questions about the spec
-- **Does "patent infringement" have "fringe" in its name?** It's taken to, so that "fringes" and
-  "EmployeeFringe" are caught too. Excluding it refuses a budget that charges fringe, until `fringe`
-  is listed. Matching only at the start of a word would spare it, and miss "EmployeeFringe".
-- **Are 1/1/2028 and 2028-1-1 shaped like a date?** They're taken not to be, since no line accepts
-  them as one, and account codes can look like that. So in a list they're categories.
-
 ## Rules that must always hold
 1. When a cost is divided by date, its parts add back up to the cent.
 2. Every day of a budget year is in exactly one part, and gets the rate that was negotiated for that
-   day. If there's none, the budget is refused.
+   day. Every day of a subaward also gets the threshold that's in force that day. If either is
+   missing, the budget is refused.
 3. Only the first dollars of a subaward earn overhead. A dollar does just if it leaves the subaward's
    spending since the grant began within the threshold in force. So over the whole grant, no more
    earns overhead than the highest threshold that the subaward was charged under.
-4. Nobody's salary is charged at more than the cap times their share of time, and the excess earns
-   no overhead.
+4. No salary line is charged at more than the cap times its share of time, and the excess earns no
+   overhead.
 5. An excluded cost never earns overhead.
 6. The overhead of a part is its eligible spending times its rate, to the nearest cent.
 7. A line that can't be understood is refused. It's never skipped or guessed at.
-8. Fringe is charged only on salary that's charged, at its own group's rate for those days. Fringe
-   on the excess is never charged, and never earns overhead.
+8. Fringe is charged only on salary that's charged and names a group, at that group's rate for those
+   days. Fringe on the excess is never charged, and never earns overhead. If no salary names a group,
+   the report has no fringe rows, table or columns, and the fringe rates change nothing in it.
 9. Naming a group never changes what a salary, a cost or a subaward is charged over its year.
-10. If no salary names a group, the report has no fringe rows, table or columns, and the terms'
-    fringe rates change nothing in it.
-11. Every day of a subaward gets the threshold that's in force that day. If there's none, the budget
-    is refused.
-12. A budget with no dated threshold prints exactly what it did before thresholds could be dated,
-    unless it's refused for look-alike groups, or has a date or a note in a list, an exclusion that
-    only mentions fringe, or a spelling that rule 13 deals with.
-13. Two spellings that differ only in case, accents, apostrophes, punctuation or spaces never give a
+10. Two spellings that differ only in case, accents, apostrophes, punctuation or spaces never give a
     subaward two allowances, hide a group's rate or escape an exclusion, unless that spelling is
     listed as eligible. They're one name, or they're refused.
 
@@ -50,7 +38,7 @@ Thresholds:
 - The dates of thresholds can't overlap.
 - A year is divided wherever the threshold changes, starts or runs out, even if it has no subaward.
 - The refusal for a missing threshold names the earliest day on which any subaward has none, even a
-  subaward of 0.00. With no `subaward-threshold` line at all, it says that instead (rule 12).
+  subaward of 0.00. With no `subaward-threshold` line at all, it says that instead.
 - Only dated thresholds are shown in the headings of parts, even if there's just one.
 
 Fringe:
