@@ -1,6 +1,6 @@
 // The owner's cases for fringe, which fix the report's exact layout. They run the real main.
 import server/scenarios
-import ./cases { expect_run, printed, refused }
+import ./cases { printed, refused, run_budget }
 
 test "fringe follows the cap, at each part's rate" with scenarios {
   terms = """
@@ -107,7 +107,7 @@ test "fringe follows the cap, at each part's rate" with scenarios {
     Costs are divided by calendar days. A part may be a cent away from its own
     arithmetic, so that the parts add back up to the cost.
     """
-  expect_run("terms.txt budget.txt", terms, budget, printed(report))
+  expect run_budget(terms, budget) == printed(report)
 }
 
 test "only a change in a named group's rate divides a year" with scenarios {
@@ -188,7 +188,7 @@ test "only a change in a named group's rate divides a year" with scenarios {
     Costs are divided by calendar days. A part may be a cent away from its own
     arithmetic, so that the parts add back up to the cost.
     """
-  expect_run("budget.txt terms.txt", terms, budget, printed(report))
+  expect run_budget(terms, budget, args: "budget.txt terms.txt") == printed(report)
 }
 
 test "excluded fringe earns no overhead, however it's entered" with scenarios {
@@ -252,7 +252,7 @@ test "excluded fringe earns no overhead, however it's entered" with scenarios {
     Costs are divided by calendar days. A part may be a cent away from its own
     arithmetic, so that the parts add back up to the cost.
     """
-  expect_run("terms.txt budget.txt", terms, budget, printed(report))
+  expect run_budget(terms, budget) == printed(report)
 }
 
 test "a line needs a fringe rate only on its own days" with scenarios {
@@ -307,7 +307,7 @@ test "a line needs a fringe rate only on its own days" with scenarios {
     Costs are divided by calendar days. A part may be a cent away from its own
     arithmetic, so that the parts add back up to the cost.
     """
-  expect_run("terms.txt budget.txt", terms, budget, printed(report))
+  expect run_budget(terms, budget) == printed(report)
 }
 
 test "with no group named, fringe rates change nothing" with scenarios {
@@ -363,7 +363,7 @@ test "with no group named, fringe rates change nothing" with scenarios {
     Costs are divided by calendar days. A part may be a cent away from its own
     arithmetic, so that the parts add back up to the cost.
     """
-  expect_run("terms.txt budget.txt", terms, budget, printed(report))
+  expect run_budget(terms, budget) == printed(report)
 }
 
 test "a day with no rate for the group is refused" with scenarios {
@@ -379,7 +379,7 @@ test "a day with no rate for the group is refused" with scenarios {
       salary "Ada Reyes" 250,000.00 20% fringe faculty
     """
   message = `no fringe rate for "faculty" covers 2027-07-01, when a salary names that group`
-  expect_run("terms.txt budget.txt", terms, budget, refused(message))
+  expect run_budget(terms, budget) == refused(message)
 }
 
 test "an eligible list has to place fringe" with scenarios {
@@ -396,7 +396,7 @@ test "an eligible list has to place fringe" with scenarios {
       salary "Ada Reyes" 250,000.00 20% fringe faculty
     """
   message = `year 1 has the category "fringe", which is neither eligible nor excluded`
-  expect_run("terms.txt budget.txt", terms, budget, refused(message))
+  expect run_budget(terms, budget) == refused(message)
 }
 
 test "one group's rates can't overlap" with scenarios {
@@ -412,5 +412,5 @@ test "one group's rates can't overlap" with scenarios {
       salary "Ada Reyes" 250,000.00 20% fringe faculty
     """
   message = `terms.txt:5: this fringe rate's dates overlap another's for "faculty"`
-  expect_run("terms.txt budget.txt", terms, budget, refused(message))
+  expect run_budget(terms, budget) == refused(message)
 }

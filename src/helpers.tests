@@ -3,3 +3,6 @@ import ./days { Day, Span }
 pub fn day(text: Str) -> Day { days.parse_day(text) else panic("the test's date is valid") }
 
 pub fn span(first: Str, last: Str) -> Span { Span { first: day(first), last: day(last) } }
+
+pub const example_terms: Str = embed "../examples/terms.txt"
+pub const example_budget: Str = embed "../examples/budget.txt"

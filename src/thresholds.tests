@@ -1,6 +1,6 @@
 // The owner's cases for dated thresholds, which fix the report's exact layout.
 import server/scenarios
-import ./cases { expect_run, printed, refused }
+import ./cases { printed, refused, run_budget }
 
 test "a subaward's allowance grows when the threshold rises" with scenarios {
   terms = """
@@ -73,7 +73,7 @@ test "a subaward's allowance grows when the threshold rises" with scenarios {
     Costs are divided by calendar days. A part may be a cent away from its own
     arithmetic, so that the parts add back up to the cost.
     """
-  expect_run("terms.txt budget.txt", terms, budget, printed(report))
+  expect run_budget(terms, budget) == printed(report)
 }
 
 test "each subaward goes by the threshold of its own days" with scenarios {
@@ -142,7 +142,7 @@ test "each subaward goes by the threshold of its own days" with scenarios {
     Costs are divided by calendar days. A part may be a cent away from its own
     arithmetic, so that the parts add back up to the cost.
     """
-  expect_run("terms.txt budget.txt", terms, budget, printed(report))
+  expect run_budget(terms, budget) == printed(report)
 }
 
 test "only a change in the threshold divides a year, and it's shown after the cap" with scenarios {
@@ -224,7 +224,7 @@ test "only a change in the threshold divides a year, and it's shown after the ca
     Costs are divided by calendar days. A part may be a cent away from its own
     arithmetic, so that the parts add back up to the cost.
     """
-  expect_run("terms.txt budget.txt", terms, budget, printed(report))
+  expect run_budget(terms, budget) == printed(report)
 }
 
 test "a day with no subaward needs no threshold" with scenarios {
@@ -280,7 +280,7 @@ test "a day with no subaward needs no threshold" with scenarios {
     Costs are divided by calendar days. A part may be a cent away from its own
     arithmetic, so that the parts add back up to the cost.
     """
-  expect_run("terms.txt budget.txt", terms, budget, printed(report))
+  expect run_budget(terms, budget) == printed(report)
 }
 
 test "the earliest day of a subaward with no threshold is named" with scenarios {
@@ -295,7 +295,7 @@ test "the earliest day of a subaward with no threshold is named" with scenarios 
       subaward "Lake State" 9,000.00 from 2027-08-15 to 2027-12-31
     """
   message = "no subaward threshold covers 2027-08-15, when a subaward is charged"
-  expect_run("terms.txt budget.txt", terms, budget, refused(message))
+  expect run_budget(terms, budget) == refused(message)
 }
 
 test "thresholds can't overlap" with scenarios {
@@ -311,7 +311,7 @@ test "thresholds can't overlap" with scenarios {
       subaward "Lake State" 9,000.00 from 2027-08-15 to 2027-12-31
     """
   message = "terms.txt:4: this threshold's dates overlap another threshold's"
-  expect_run("terms.txt budget.txt", terms, budget, refused(message))
+  expect run_budget(terms, budget) == refused(message)
 }
 
 test "a threshold with no dates has to be the only one" with scenarios {
@@ -328,7 +328,7 @@ test "a threshold with no dates has to be the only one" with scenarios {
     """
   message = "terms.txt:4: a subaward threshold with no dates applies on every day, "
     + "so it has to be the only one"
-  expect_run("terms.txt budget.txt", terms, budget, refused(message))
+  expect run_budget(terms, budget) == refused(message)
 }
 
 test "groups that look alike are refused" with scenarios {
@@ -344,5 +344,5 @@ test "groups that look alike are refused" with scenarios {
     """
   message = `terms.txt:4: "post-doc" looks like the group "postdoc". `
     + "Spell them alike, or give it another name"
-  expect_run("terms.txt budget.txt", terms, budget, refused(message))
+  expect run_budget(terms, budget) == refused(message)
 }

@@ -1,6 +1,6 @@
 // The owner's cases for words and names that could be misread.
 import server/scenarios
-import ./cases { expect_run, printed, refused }
+import ./cases { printed, refused, run_budget }
 
 const not_a_category = "looks like a date, a limit or a note, and this line only lists categories. "
   + "Begin a note with a space and a #, or put a category in double quotes"
@@ -16,7 +16,7 @@ test "an exclusion can't be dated" with scenarios {
       cost tuition "Ben" 10,000.00
     """
   message = "terms.txt:3: \"from\" {not_a_category}"
-  expect_run("terms.txt budget.txt", terms, budget, refused(message))
+  expect run_budget(terms, budget) == refused(message)
 }
 
 test "a note with no space before its # excludes nothing" with scenarios {
@@ -30,7 +30,7 @@ test "a note with no space before its # excludes nothing" with scenarios {
       cost travel "Fieldwork" 2,000.00
     """
   message = "terms.txt:3: \"tuition#\" {not_a_category}"
-  expect_run("terms.txt budget.txt", terms, budget, refused(message))
+  expect run_budget(terms, budget) == refused(message)
 }
 
 test "a number, a hyphenated word or anything in quotes is still a category" with scenarios {
@@ -81,7 +81,7 @@ test "a number, a hyphenated word or anything in quotes is still a category" wit
     Costs are divided by calendar days. A part may be a cent away from its own
     arithmetic, so that the parts add back up to the cost.
     """
-  expect_run("terms.txt budget.txt", terms, budget, printed(report))
+  expect run_budget(terms, budget) == printed(report)
 }
 
 test "a name without its accents gets no second allowance" with scenarios {
@@ -97,7 +97,7 @@ test "a name without its accents gets no second allowance" with scenarios {
     """
   message = "budget.txt:3: \"Universite de Montreal\" looks like the subaward "
     + "\"Université de Montréal\". Spell them alike, or give it another name"
-  expect_run("terms.txt budget.txt", terms, budget, refused(message))
+  expect run_budget(terms, budget) == refused(message)
 }
 
 test "excluding fringe by a longer name is refused" with scenarios {
@@ -114,7 +114,7 @@ test "excluding fringe by a longer name is refused" with scenarios {
   message = `year 1 has the category "fringe", which isn't excluded, though "fringe benefits" is. `
     + `Write "exclude fringe" if it earns no overhead. `
     + `If it does, write "eligible fringe", and list the other eligible categories too`
-  expect_run("terms.txt budget.txt", terms, budget, refused(message))
+  expect run_budget(terms, budget) == refused(message)
 }
 
 test "listing fringe as eligible settles it" with scenarios {
@@ -166,7 +166,7 @@ test "listing fringe as eligible settles it" with scenarios {
     Costs are divided by calendar days. A part may be a cent away from its own
     arithmetic, so that the parts add back up to the cost.
     """
-  expect_run("terms.txt budget.txt", terms, budget, printed(report))
+  expect run_budget(terms, budget) == printed(report)
 }
 
 test "a grave or an acute accent that's typed alone is an apostrophe" with scenarios {
@@ -235,7 +235,7 @@ test "a grave or an acute accent that's typed alone is an apostrophe" with scena
     Costs are divided by calendar days. A part may be a cent away from its own
     arithmetic, so that the parts add back up to the cost.
     """
-  expect_run("terms.txt budget.txt", terms, budget, printed(report))
+  expect run_budget(terms, budget) == printed(report)
 }
 
 test "a Turkish name in capitals gets no second allowance" with scenarios {
@@ -251,5 +251,5 @@ test "a Turkish name in capitals gets no second allowance" with scenarios {
     """
   message = "budget.txt:3: \"SABANCI UNIVERSITY\" looks like the subaward "
     + "\"Sabancı University\". Spell them alike, or give it another name"
-  expect_run("terms.txt budget.txt", terms, budget, refused(message))
+  expect run_budget(terms, budget) == refused(message)
 }
