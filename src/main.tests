@@ -38,14 +38,21 @@ test "a line that the terms need and lack is named" with scenarios {
     == refused(`there's no "fiscal-year-starts" line`)
 }
 
+const short_terms = "fiscal-year-starts 01-01\nrate 50% from 2026-07-01\n"
+const short_budget = "year from 2027-01-01 to 2027-12-31\n  cost supplies \"Kits\" 500.00\n"
+
 test "a file can't add to the year of the file before it" with scenarios {
-  files = [
-    ("terms.txt", example_terms.bytes),
-    ("budget.txt", example_budget.bytes),
-    ("more.txt", "cost travel Trip 5".bytes),
-  ]
+  (terms, budget) = each((example_terms, example_budget), (short_terms, short_budget))
+  more = "cost travel Trip 5\n"
+  files = [("terms.txt", terms.bytes), ("budget.txt", budget.bytes), ("more.txt", more.bytes)]
   expect run_on("terms.txt budget.txt more.txt", files)
     == refused(`more.txt:1: this has to come after a "year" line in the same file`)
+}
+
+test "a missing file stops the report, even if the others are complete" with scenarios {
+  stderr = "overhead: \"missing.txt\": no such file or folder\n"
+  expect run_budget(short_terms, short_budget, args: "terms.txt budget.txt missing.txt")
+    == CommandResult { exit_code: 2, stderr }
 }
 
 test "a subaward that's spelled two ways has one total and one allowance" with scenarios {

@@ -145,6 +145,96 @@ test "each subaward goes by the threshold of its own days" with scenarios {
   expect run_budget(terms, budget) == printed(report)
 }
 
+test "past spending counts when the threshold rises, and overhead stays when it falls"
+    with scenarios {
+  terms = """
+    fiscal-year-starts 01-01
+    rate 50% from 2026-07-01
+    subaward-threshold 25,000.00 from 2027-01-01
+    subaward-threshold 50,000.00 from 2028-01-01
+    subaward-threshold 25,000.00 from 2029-01-01
+    """
+  budget = """
+    year from 2027-01-01 to 2027-12-31
+      subaward "Lake State" 30,000.00
+    year from 2028-01-01 to 2028-12-31
+      subaward "Lake State" 40,000.00
+      subaward "Hill College" 40,000.00
+    year from 2029-01-01 to 2029-12-31
+      subaward "Hill College" 5,000.00
+    """
+  report = """
+    TERMS
+
+      Fiscal year starts   January 1
+      Salary cap           none
+      Subaward threshold   by date, as shown for each part
+      Excluded categories  none
+
+    YEAR 1: 2027-01-01 to 2027-12-31
+
+    FY2027: 2027-01-01 to 2027-12-31  365 days, subaward threshold 25,000.00    Charged   Eligible
+      Lake State (subaward)           30,000.00                               30,000.00  25,000.00
+        allowance                     25,000.00 - 25,000.00 = 0.00 left
+      Direct costs                                                            30,000.00  25,000.00
+      Overhead                        25,000.00 x 50%                         12,500.00
+
+    Year 1 in all
+      Direct costs                                                            30,000.00
+      Eligible                                                                           25,000.00
+      Overhead                                                                12,500.00
+      Total                           30,000.00 + 12,500.00                   42,500.00
+
+    YEAR 2: 2028-01-01 to 2028-12-31
+
+    FY2028: 2028-01-01 to 2028-12-31  366 days, subaward threshold 50,000.00     Charged   Eligible
+      Lake State (subaward)           40,000.00                                40,000.00  20,000.00
+        allowance                     20,000.00 - 20,000.00 = 0.00 left
+      Hill College (subaward)         40,000.00                                40,000.00  40,000.00
+        allowance                     50,000.00 - 40,000.00 = 10,000.00 left
+      Direct costs                                                             80,000.00  60,000.00
+      Overhead                        60,000.00 x 50%                          30,000.00
+
+    Year 2 in all
+      Direct costs                                                             80,000.00
+      Eligible                                                                            60,000.00
+      Overhead                                                                 30,000.00
+      Total                           80,000.00 + 30,000.00                   110,000.00
+
+    YEAR 3: 2029-01-01 to 2029-12-31
+
+    FY2029: 2029-01-01 to 2029-12-31  365 days, subaward threshold 25,000.00   Charged  Eligible
+      Hill College (subaward)         5,000.00                                5,000.00      0.00
+        allowance                     already used up
+      Direct costs                                                            5,000.00      0.00
+      Overhead                        0.00 x 50%                                  0.00
+
+    Year 3 in all
+      Direct costs                                                            5,000.00
+      Eligible                                                                              0.00
+      Overhead                                                                    0.00
+      Total                           5,000.00 + 0.00                         5,000.00
+
+    SUMMARY
+
+    Year  Dates                         Direct   Eligible   Overhead       Total
+    1     2027-01-01 to 2027-12-31   30,000.00  25,000.00  12,500.00   42,500.00
+    2     2028-01-01 to 2028-12-31   80,000.00  60,000.00  30,000.00  110,000.00
+    3     2029-01-01 to 2029-12-31    5,000.00       0.00       0.00    5,000.00
+    All   2027-01-01 to 2029-12-31  115,000.00  85,000.00  42,500.00  157,500.00
+
+    SUBAWARDS, over the whole grant
+
+    Subaward        Charged   Eligible
+    Lake State    70,000.00  45,000.00
+    Hill College  45,000.00  40,000.00
+
+    Costs are divided by calendar days. A part may be a cent away from its own
+    arithmetic, so that the parts add back up to the cost.
+    """
+  expect run_budget(terms, budget) == printed(report)
+}
+
 test "only a change in the threshold divides a year, and it's shown after the cap" with scenarios {
   terms = """
     fiscal-year-starts 07-01

@@ -117,6 +117,40 @@ test "excluding fringe by a longer name is refused" with scenarios {
   expect run_budget(terms, budget) == refused(message)
 }
 
+test "an exclusion that looks like fringe is refused as a look-alike" with scenarios {
+  terms = """
+    fiscal-year-starts 01-01
+    rate 50% from 2026-07-01
+    fringe faculty 30% from 2026-07-01
+    exclude fringe.
+    """
+  budget = """
+    year from 2027-01-01 to 2027-12-31
+      salary "Ada Reyes" 100,000.00 100% fringe faculty
+    """
+  message = `year 1 has the category "fringe", which looks like the excluded "fringe.". `
+    + "Spell them alike, or give it another name"
+  expect run_budget(terms, budget) == refused(message)
+}
+
+test "with an eligible list, that exclusion is refused for mentioning fringe" with scenarios {
+  terms = """
+    fiscal-year-starts 01-01
+    rate 50% from 2026-07-01
+    fringe faculty 30% from 2026-07-01
+    exclude fringe.
+    eligible travel
+    """
+  budget = """
+    year from 2027-01-01 to 2027-12-31
+      salary "Ada Reyes" 100,000.00 100% fringe faculty
+    """
+  message = `year 1 has the category "fringe", which isn't excluded, though "fringe." is. `
+    + `Write "exclude fringe" if it earns no overhead. `
+    + `If it does, write "eligible fringe", and list the other eligible categories too`
+  expect run_budget(terms, budget) == refused(message)
+}
+
 test "listing fringe as eligible settles it" with scenarios {
   terms = """
     fiscal-year-starts 01-01
