@@ -1,4 +1,5 @@
 import ./days { Day, Span }
+import ./reader { Proposal, Reader }
 
 pub fn day(text: Str) -> Day { days.parse_day(text) else panic("the test's date is valid") }
 
@@ -6,3 +7,9 @@ pub fn span(first: Str, last: Str) -> Span { Span { first: day(first), last: day
 
 pub const example_terms: Str = embed "../examples/terms.txt"
 pub const example_budget: Str = embed "../examples/budget.txt"
+
+pub fn proposal_of(text: Str) -> Proposal {
+  var input = Reader()
+  input.read(text)
+  input.finish()
+}

@@ -1,10 +1,11 @@
 // Compares the whole report with a slow model, on generated proposals. The model walks through
 // the grant a day at a time, in plain cents, and calls none of the program's code.
 import time
+import ./helpers { example_budget, example_terms, proposal_of }
 import ./policy { Gap }
-import ./reader { Reader }
+import ./reader
 import ./report
-import ./worksheet
+import ./worksheet { YearSheet }
 
 type Cents = Int where 0 <= it <= 50_000_000
 type Offset = Int where 0 <= it <= 365
@@ -569,11 +570,15 @@ fn Proposal.report(self) -> List<Text> {
   model.printed
 }
 
-fn printed_report(file: Str) -> List<Text> {
-  var input = Reader()
-  input.read(file)
-  proposal = input.finish()
+// What the program itself makes of a file.
+fn calculated(file: Str) -> (reader.Proposal, List<YearSheet>) {
+  proposal = proposal_of(file)
   sheets = worksheet.calculate(proposal.policy, proposal.years)
+  (proposal, sheets)
+}
+
+fn printed_report(file: Str) -> List<Text> {
+  (proposal, sheets) = calculated(file)
   output = report.render(proposal.policy, proposal.years, sheets)
   output.lines().map(squeezed).filter(line => not line.is_empty())
 }
@@ -701,10 +706,8 @@ fn Proposal.without_groups(self) -> Proposal {
 
 // What each line of each year is charged, leaving out any fringe.
 fn charges(file: Str) -> List<List<Int>> {
-  var input = Reader()
-  input.read(file)
-  proposal = input.finish()
-  worksheet.calculate(proposal.policy, proposal.years).map(sheet => {
+  (_, sheets) = calculated(file)
+  sheets.map(sheet => {
     List.filled_by(sheet.parts[0].shares.size, at => sheet.line_totals(at).0.units)
   })
 }
@@ -735,16 +738,10 @@ test "dating a threshold that never changes alters only the terms and the headin
   })
 }
 
-const example: Str = embed "../examples/terms.txt"
-const example_budget: Str = embed "../examples/budget.txt"
-
 test "damaged input is refused or reported, and never panics" (position: u16, new_byte: u8?) {
-  var input = concat([example, example_budget])
+  var input = concat([example_terms, example_budget])
   index = Int(position) % input.size
   if new_byte is some(byte) { input[index] = byte } else { input.truncate(index) }
-  var reader = Reader()
-  reader.read(input.utf8_lossy()) catch _ { return }
-  proposal = reader.finish() catch _ { return }
-  sheets = worksheet.calculate(proposal.policy, proposal.years) catch _ { return }
-  expect report.render(proposal.policy, proposal.years, sheets).contains("SUMMARY")
+  printed = printed_report(input.utf8_lossy()) catch _ { return }
+  expect printed.has("SUMMARY")
 }

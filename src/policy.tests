@@ -37,7 +37,7 @@ test "a year is also divided where only the rate changes" {
 
 test "a day with no rate is refused" {
   policy = july_policy([("2027-01-02", 50)])
-  expect policy.divide(span("2027-01-01", "2027-12-31"), Set()) fails :no_rate(20_819)
+  expect policy.divide(span("2027-01-01", "2027-12-31"), Set()) fails Gap.no_rate(day("2027-01-01"))
 }
 
 test "a year is divided where the salary cap changes" {

@@ -1,17 +1,11 @@
 import unicode
-import ./helpers { day, span }
+import ./helpers { day, proposal_of, span }
 
 const opening = """
   fiscal-year-starts 07-01
   rate 50% from 2026-07-01 to 2027-06-30
   year from 2027-01-01 to 2027-12-31
   """
-
-fn proposal_of(text: Str) -> Proposal {
-  var reader = Reader()
-  reader.read(text)
-  reader.finish()
-}
 
 // Returns the message for a line that follows the opening.
 fn refusal(line: Str) -> Text {

@@ -420,19 +420,3 @@ test "a threshold with no dates has to be the only one" with scenarios {
     + "so it has to be the only one"
   expect run_budget(terms, budget) == refused(message)
 }
-
-test "groups that look alike are refused" with scenarios {
-  terms = """
-    fiscal-year-starts 07-01
-    rate 50% from 2026-07-01
-    fringe postdoc 20% from 2026-07-01
-    fringe post-doc 25% from 2027-07-01
-    """
-  budget = """
-    year from 2027-01-01 to 2027-12-31
-      salary "Cy Lund" 60,000.00 100% fringe postdoc
-    """
-  message = `terms.txt:4: "post-doc" looks like the group "postdoc". `
-    + "Spell them alike, or give it another name"
-  expect run_budget(terms, budget) == refused(message)
-}

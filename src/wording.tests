@@ -84,6 +84,22 @@ test "a number, a hyphenated word or anything in quotes is still a category" wit
   expect run_budget(terms, budget) == printed(report)
 }
 
+test "groups that look alike are refused" with scenarios {
+  terms = """
+    fiscal-year-starts 07-01
+    rate 50% from 2026-07-01
+    fringe postdoc 20% from 2026-07-01
+    fringe post-doc 25% from 2027-07-01
+    """
+  budget = """
+    year from 2027-01-01 to 2027-12-31
+      salary "Cy Lund" 60,000.00 100% fringe postdoc
+    """
+  message = `terms.txt:4: "post-doc" looks like the group "postdoc". `
+    + "Spell them alike, or give it another name"
+  expect run_budget(terms, budget) == refused(message)
+}
+
 test "a name without its accents gets no second allowance" with scenarios {
   terms = """
     fiscal-year-starts 01-01

@@ -112,7 +112,7 @@ test "with no caps at all, a salary is charged in full" {
 
 test "a salary on a day that the caps leave out is refused, but other costs aren't" {
   policy = with_caps([("2027-02-01", 200_000)])
-  expect salary_sheet(policy, 1000) fails :no_cap(20_819)
+  expect salary_sheet(policy, 1000) fails Gap.no_cap(day("2027-01-01"))
   year = calendar_year(2027, [(:cost("supplies"), "Kits", 500)])
   expect calculate(policy, [year])[0].totals().eligible == 500
 }
@@ -186,7 +186,7 @@ test "a subaward needs a threshold on just its own days, and the first without o
 
   expect part_totals(policy, [Year { dates, items: items[..1] }]).map(totals => totals.eligible)
     == [0, 1000, 0, 0]
-  expect calculate(policy, [Year { dates, items }]) fails Gap.no_threshold_on(20_909)
+  expect calculate(policy, [Year { dates, items }]) fails Gap.no_threshold_on(day("2027-04-01"))
 }
 
 // The cap is 225,000, and the faculty's fringe rate is 30% for 2027.
@@ -214,5 +214,5 @@ test "a group's first day without a rate is named, even if its line is listed la
   })
 
   year = Year { dates: span("2027-07-01", "2028-06-30"), items }
-  expect calculate(with_fringe(), [year]) fails Gap.no_fringe_rate("faculty", 21_215)
+  expect calculate(with_fringe(), [year]) fails Gap.no_fringe_rate("faculty", day("2028-02-01"))
 }
