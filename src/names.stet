@@ -1,5 +1,61 @@
-// Comparing the names of categories and subawards, which people both type and paste.
+// Comparing the names of categories, groups and subawards, which people both type and paste.
+//
+// Two spellings with one key are one name. Two names with one outline are look-alikes, and only
+// their author knows whether they're meant to be the same.
 import unicode
+
+pub type Name {
+  pub readonly spelling: Text,
+  pub readonly key: Text,
+  readings: Set<Text>,  // the keys that it could be taken for, beginning with its own
+}
+
+const iota_subscript = "\u{345}"
+
+// A name nearly always has one reading. But Greek's iota subscript is a letter in a key, as it is
+// in capitals, and may also be left off as an accent.
+pub fn Name.new(take spelling: Text) -> Name {
+  own_key = key(spelling)
+  var readings = Set.of([own_key])
+  letters = unicode.nfd(spelling)
+  if letters.contains(iota_subscript) { readings.add(key(letters.replace(iota_subscript, ""))) }
+  Name { spelling, key: own_key, readings }
+}
+
+// Takes in another spelling of the same name, which may have a reading of its own.
+pub fn Name.merge(edit self, other: Name) {
+  require other.key == @key
+
+  @readings.add_all(other.readings)
+}
+
+// Finds the names that another one looks like. Each outline stays with the first name that had it.
+pub type LookAlikes { by_outline: Map<Text, Name> = Map() }
+
+pub fn LookAlikes.new() -> LookAlikes { LookAlikes {} }
+
+// Adds the name, and returns an earlier one that looks like it but isn't the same, if there is one.
+pub fn LookAlikes.add(edit self, name: Name) -> Name? {
+  var look_alike: Name? = none
+  for reading in name.readings {
+    first = @by_outline.get_or_insert_by(outline(reading), () => name)
+    if first.key != name.key and look_alike is none { look_alike = first }
+  }
+
+  look_alike
+}
+
+// A name may look like one other name as a whole, or each of its words may look like one.
+pub type Likeness = whole(key: Text) | word_by_word
+
+pub fn LookAlikes.likeness_of(self, name: Name) -> Likeness? {
+  for reading in name.readings {
+    if @by_outline.get(outline(reading)) is some(other) { return :whole(other.key) }
+    if reading.split(' ').all(word => @by_outline.has(outline(word))) { return :word_by_word }
+  }
+
+  none
+}
 
 // Two names are the same if they differ only in case, spacing or typography.
 pub fn key(name: Str) -> Text {
@@ -23,18 +79,7 @@ fn as_typed(char: Char) -> Char {
   }
 }
 
-const iota_subscript = "\u{345}"
-
-// The keys that a name could be taken for, which is nearly always just its own. But Greek's iota
-// subscript is a letter in a key, as it is in capitals, and may also be left off as an accent.
-pub fn readings(name: Str) -> List<Text> {
-  letters = unicode.nfd(name)
-  if not letters.contains(iota_subscript) { return [key(name)] }
-  [key(name), key(letters.replace(iota_subscript, ""))]
-}
-
-// If two keys have one outline, only their author knows whether they're the same.
-pub fn outline(name_key: Str) -> Text { without_accents(without_punctuation(name_key)) }
+fn outline(name_key: Str) -> Text { without_accents(without_punctuation(name_key)) }
 
 const dotless_i = '\u{131}'
 
@@ -59,13 +104,13 @@ pub fn without_accents(name_key: Str) -> Text {
 pub fn without_punctuation(name_key: Str) -> Text {
   var kept = ""
   for char in name_key.chars {
-    if is_letter_digit_or_symbol(char) { kept.push_char(char) }
+    if is_letter_mark_number_or_symbol(char) { kept.push_char(char) }
   }
 
   kept
 }
 
-// The M in a Unicode category's label is for accents and other marks on a letter.
-fn is_letter_digit_or_symbol(char: Char) -> Bool {
+// Unicode's marks are what goes on a letter, such as an accent or a vowel sign.
+fn is_letter_mark_number_or_symbol(char: Char) -> Bool {
   unicode.category(char).label[0] is 'L' | 'M' | 'N' | 'S'
 }

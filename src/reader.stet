@@ -4,7 +4,7 @@ import ./budget { Item, Kind, Year }
 import ./days { FiscalStart, Span }
 import ./fields { Fields, Mistake }
 import ./money { Amount, Effort, FringeRate, Rate }
-import ./names
+import ./names { LookAlikes, Name }
 import ./policy { Policy, Threshold }
 import ./schedule { Dated, Schedule }
 
@@ -18,12 +18,12 @@ pub type Reader {
   rates: Schedule<Rate> = Schedule<Rate>(),
   caps: Schedule<Amount> = Schedule<Amount>(),
   fringe_rates: Map<Text, Schedule<FringeRate>> = Map(),
-  groups: Map<Text, Text> = Map(),  // each one that has a fringe rate, by its outline
+  groups: LookAlikes = LookAlikes(),  // those that have a fringe rate
   excluded: Set<Text> = Set(),
   eligible: Set<Text> = Set(),
-  readings: Map<Text, Set<Text>> = Map(),  // what each category's spellings could be taken for
+  category_names: Map<Text, Name> = Map(),  // by key, with all of their spellings merged
   subaward_threshold: Threshold = :absent,
-  subawards: Map<Text, Text> = Map(),  // each one's first spelling, by its outline
+  subawards: LookAlikes = LookAlikes(),
   years: List<Year> = [],
   is_in_year: Bool = false,  // A year ends with its file, so the next file can't add to it.
   all_amounts: Amount = 0,
@@ -97,20 +97,16 @@ fn Reader.read_cap(edit self, edit line: Fields) {
 }
 
 fn Reader.read_fringe_rate(edit self, edit line: Fields) {
-  name = group_name(edit line)
-  group = names.key(name)
+  group = Name(group_name(edit line))
   value = FringeRate.of(line.percent()) else fail refuse("a fringe rate can't be above 100%")
   (first, last) = line.open_span()
-  for reading in names.readings(name) {
-    earlier = @groups.get_or_insert(names.outline(reading), group)
-    if earlier != group {
-      fail refuse("\"{group}\" looks like the group \"{earlier}\". {look_alike_advice}")
-    }
+  if @groups.add(group) is some(earlier) {
+    fail refuse("\"{group.key}\" looks like the group \"{earlier.key}\". {look_alike_advice}")
   }
 
-  edit rates = @fringe_rates.get_or_insert(group, Schedule<FringeRate>())
+  edit rates = @fringe_rates.get_or_insert(group.key, Schedule<FringeRate>())
   if not rates.add(Dated { first, last, value }) {
-    fail refuse("this fringe rate's dates overlap another's for \"{group}\"")
+    fail refuse("this fringe rate's dates overlap another's for \"{group.key}\"")
   }
 }
 
@@ -137,8 +133,8 @@ fn Reader.read_dated_threshold(edit self, edit line: Fields) {
 
 // Entered as a plain cost, a salary would escape the cap, and a subaward the threshold.
 fn Reader.category(edit self, edit line: Fields) -> Text {
-  word = line.word("a category")
-  name = names.key(word)
+  spelled = Name(line.word("a category"))
+  name = spelled.key
   if name.has(',') {
     fail refuse("separate categories with spaces, and not with commas")
   }
@@ -151,7 +147,7 @@ fn Reader.category(edit self, edit line: Fields) -> Text {
     fail refuse("\"{name}\" has its own rules and its own kind of line, so it can't be a category")
   }
 
-  @readings.get_or_insert(name, Set()).extend(names.readings(word))
+  @category_names.get_or_insert_by(name, () => spelled).merge(spelled)
   name
 }
 
@@ -211,17 +207,15 @@ fn Reader.read_salary(edit self, edit line: Fields) {
 }
 
 fn Reader.read_subaward(edit self, edit line: Fields) {
-  name = line.word("a subaward's name")
+  name = Name(line.word("a subaward's name"))
   amount = line.amount()
-  key = names.key(name)
-  for reading in names.readings(name) {
-    earlier = @subawards.get_or_insert(names.outline(reading), name)
-    if names.key(earlier) != key {
-      fail refuse("\"{name}\" looks like the subaward \"{earlier}\". {look_alike_advice}")
-    }
+  if @subawards.add(name) is some(earlier) {
+    fail refuse(
+      "\"{name.spelling}\" looks like the subaward \"{earlier.spelling}\". {look_alike_advice}"
+    )
   }
 
-  @add_item(edit line, :subaward(key), name, amount)
+  @add_item(edit line, :subaward(name.key), name.spelling, amount)
 }
 
 fn Reader.read_cost(edit self, edit line: Fields) {
@@ -253,10 +247,9 @@ fn Reader.check_categories(self) {
     if @excluded.has(name) { fail refuse("\"{name}\" is both eligible and excluded") }
   }
 
-  var excluded_by_outline = Map<Text, Text>()
-  for name in @excluded {
-    for reading in @readings_of(name) { excluded_by_outline[names.outline(reading)] = name }
-  }
+  // If several exclusions look alike, a refusal names the last of them.
+  var exclusions = LookAlikes()
+  for key in reverse @excluded.keys() { _ = exclusions.add(@category_names[key]) }
 
   var checked = Set<Text>()
   for index, year in @years {
@@ -268,23 +261,16 @@ fn Reader.check_categories(self) {
       }
 
       if @eligible.has(name) or @excluded.has(name) or not checked.add(name) { continue }
-      if @doubt_about(name, excluded_by_outline) is some(doubt) {
+      if @doubt_about(name, exclusions) is some(doubt) {
         fail refuse("year {index + 1} has the category \"{name}\", which {doubt}")
       }
     }
   }
 }
 
-// A salary's fringe has a category that no line needs to spell.
-fn Reader.readings_of(self, category: Str) -> List<Text> {
-  @readings.get(category)?.keys() else [category]
-}
-
 // A category that's in neither list earns overhead, so it mustn't be a slip for an excluded one.
-fn Reader.doubt_about(self, unlisted: Str, excluded_by_outline: Map<Text, Text>) -> Text? {
-  if @eligible.is_empty() and @near_miss(unlisted, excluded_by_outline) is some(doubt) {
-    return doubt
-  }
+fn Reader.doubt_about(self, unlisted: Str, exclusions: LookAlikes) -> Text? {
+  if @eligible.is_empty() and @near_miss(unlisted, exclusions) is some(doubt) { return doubt }
 
   if unlisted == budget.fringe_category and @exclusion_that_mentions(unlisted) is some(excluded) {
     return "isn't excluded, though \"{excluded}\" is. "
@@ -304,19 +290,15 @@ fn Reader.exclusion_that_mentions(self, word: Str) -> Text? {
 }
 
 // With no eligible list, only a slip in accents, punctuation or quoting can be told.
-fn Reader.near_miss(self, unlisted: Str, excluded_by_outline: Map<Text, Text>) -> Text? {
-  for reading in @readings_of(unlisted) {
-    if excluded_by_outline.get(names.outline(reading)) is some(excluded) {
-      return "looks like the excluded \"{excluded}\". {look_alike_advice}"
-    }
-
-    if reading.split(' ').all(word => excluded_by_outline.has(names.outline(word))) {
-      return "isn't excluded, though each of its words is. "
+fn Reader.near_miss(self, unlisted: Str, exclusions: LookAlikes) -> Text? {
+  // A salary's fringe has a category that no line needs to spell.
+  match try exclusions.likeness_of(@category_names.get(unlisted) else Name(unlisted)) {
+    :whole(excluded) => "looks like the excluded \"{excluded}\". {look_alike_advice}"
+    :word_by_word => {
+      "isn't excluded, though each of its words is. "
         + "Put it in double quotes in the exclude line, or give it another name"
     }
   }
-
-  none
 }
 
 pub fn Reader.finish(take self) -> Proposal {

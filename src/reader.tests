@@ -739,3 +739,22 @@ test "the dot on an i is an accent, and plain I and i are one letter" {
   expect_everywhere(first, second, :look_alikes)
   expect_everywhere("ekipman", "EKIPMAN", :one_name)
 }
+
+test "a refusal names a subaward by its first spelling" {
+  expect refusal("subaward Lake 5\nsubaward LAKE 5\nsubaward Lake. 5")
+    .starts_with(`6: "Lake." looks like the subaward "Lake".`)
+}
+
+test "if a category looks like several exclusions, the last is named" {
+  expect refusal("exclude add-on add.on add-on\ncost addon Kit 5")
+    .contains(`looks like the excluded "add.on"`)
+}
+
+test "every spelling of a category counts, whichever line it's on" {
+  lines = each(
+    "exclude α\ncost αι Kit 5\ncost ᾳ Kit 5",
+    "exclude αι\ncost α Kit 5\ncost ᾳ Kit 5",
+    "exclude αι ᾳ\ncost α Kit 5",
+  )
+  expect refusal(lines).contains("looks like the excluded")
+}
