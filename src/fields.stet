@@ -6,6 +6,8 @@ import ./money { Amount, Percent }
 // What's wrong with the input, in words for the user.
 pub data Mistake { message: Text }
 
+pub fn refuse(take message: Text) -> Mistake { Mistake { message } }
+
 // `quoted` has the positions of the words that were in quotes.
 pub type Fields { words: List<Text>, quoted: Set<Int>, at: Size = 0 }
 

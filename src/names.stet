@@ -29,6 +29,8 @@ pub fn Name.merge(edit self, other: Name) {
   @readings.add_all(other.readings)
 }
 
+pub const look_alike_advice = "Spell them alike, or give it another name"
+
 // Finds the names that another one looks like. Each outline stays with the first name that had it.
 pub type LookAlikes { by_outline: Map<Text, Name> = Map() }
 

@@ -1,10 +1,11 @@
 // Reads the input files. README.md describes their format.
 import unicode
 import ./budget { Item, Kind, Year }
+import ./categories { Categories }
 import ./days { FiscalStart, Span }
-import ./fields { Fields, Mistake }
+import ./fields { Fields, refuse }
 import ./money { Amount, Effort, FringeRate, Rate }
-import ./names { LookAlikes, Name }
+import ./names { LookAlikes, Name, look_alike_advice }
 import ./policy { Policy, Threshold }
 import ./schedule { Dated, Schedule }
 
@@ -19,9 +20,7 @@ pub type Reader {
   caps: Schedule<Amount> = Schedule<Amount>(),
   fringe_rates: Map<Text, Schedule<FringeRate>> = Map(),
   groups: LookAlikes = LookAlikes(),  // those that have a fringe rate
-  excluded: Set<Text> = Set(),
-  eligible: Set<Text> = Set(),
-  category_names: Map<Text, Name> = Map(),  // by key, with all of their spellings merged
+  categories: Categories = Categories(),
   subaward_threshold: Threshold = :absent,
   subawards: LookAlikes = LookAlikes(),
   years: List<Year> = [],
@@ -40,10 +39,6 @@ pub fn Reader.read(edit self, text: Str) {
   }
 }
 
-fn refuse(take message: Text) -> Mistake { Mistake { message } }
-
-const look_alike_advice = "Spell them alike, or give it another name"
-
 const mixed_thresholds =
   "a subaward threshold with no dates applies on every day, so it has to be the only one"
 
@@ -60,8 +55,8 @@ fn Reader.read_line(edit self, text: Str) {
     "salary-cap" => @read_cap(edit line)
     "fringe" => @read_fringe_rate(edit line)
     "subaward-threshold" => @read_threshold(edit line)
-    "exclude" => @excluded.extend(@categories(edit line))
-    "eligible" => @eligible.extend(@categories(edit line))
+    "exclude" => for name in category_list(edit line) { @categories.add_excluded(name) }
+    "eligible" => for name in category_list(edit line) { @categories.add_eligible(name) }
     "year" => @read_year(edit line)
     "salary" => @read_salary(edit line)
     "subaward" => @read_subaward(edit line)
@@ -131,57 +126,17 @@ fn Reader.read_dated_threshold(edit self, edit line: Fields) {
   }
 }
 
-// Entered as a plain cost, a salary would escape the cap, and a subaward the threshold.
-fn Reader.category(edit self, edit line: Fields) -> Text {
-  spelled = Name(line.word("a category"))
-  name = spelled.key
-  if name.has(',') {
-    fail refuse("separate categories with spaces, and not with commas")
-  }
-
-  if name.has(';') {
-    fail refuse("separate categories with spaces, and not with semicolons")
-  }
-
-  if names.without_punctuation(name) is "salary" | "salaries" | "subaward" | "subawards" {
-    fail refuse("\"{name}\" has its own rules and its own kind of line, so it can't be a category")
-  }
-
-  @category_names.get_or_insert_by(name, () => spelled).merge(spelled)
-  name
+fn category_name(edit line: Fields) -> Name {
+  category = Name(line.word("a category"))
+  categories.check_name(category)
+  category
 }
 
-fn Reader.categories(edit self, edit line: Fields) -> List<Text> {
-  if line.unquoted().first_where(word => is_aside(word)) is some(word) {
-    fail refuse(
-      "\"{word}\" looks like a date, a limit or a note, and this line only lists categories. "
-        + "Begin a note with a space and a #, or put a category in double quotes"
-    )
-  }
-
-  var all: List<Text> = [@category(edit line)]
-  while not line.is_done() { all.push(@category(edit line)) }
+fn category_list(edit line: Fields) -> List<Name> {
+  categories.check_unquoted(line.unquoted())
+  var all: List<Name> = [category_name(edit line)]
+  while not line.is_done() { all.push(category_name(edit line)) }
   all
-}
-
-// Whether a word in a list was likelier meant to qualify it, or to remark on it.
-fn is_aside(word: Str) -> Bool {
-  name = names.key(word)
-  name is "from" | "to" | "on" | "over" | "under" | "above" | "below"
-    or is_shaped_like_a_date(name)
-    or name.has('#')
-    or not begins_with_letter_or_digit(word)
-}
-
-// It needn't be a day that exists.
-fn is_shaped_like_a_date(word: Str) -> Bool {
-  word.split('-').map(part => part.size) == [4, 2, 2]
-    and word.bytes.all(byte => byte.is_digit() or byte == '-')
-}
-
-fn begins_with_letter_or_digit(word: Str) -> Bool {
-  unicode.trim_where(word, unicode.is_default_ignorable).chars.first() is some(first)
-    and (unicode.is_letter(first) or unicode.is_digit(first))
 }
 
 fn Reader.read_year(edit self, edit line: Fields) {
@@ -219,10 +174,11 @@ fn Reader.read_subaward(edit self, edit line: Fields) {
 }
 
 fn Reader.read_cost(edit self, edit line: Fields) {
-  kind = Kind.cost(@category(edit line))
+  category = category_name(edit line)
+  @categories.add_spelling(category)
   name = line.word("a description")
   amount = line.amount()
-  @add_item(edit line, kind, name, amount)
+  @add_item(edit line, :cost(category.key), name, amount)
 }
 
 // Adds an item to the latest year. The rest of the line may narrow it to some of that year's days.
@@ -242,75 +198,16 @@ fn Reader.add_item(edit self, edit line: Fields, take kind: Kind, take name: Tex
   year.items.push(Item { kind, name, amount, dates })
 }
 
-fn Reader.check_categories(self) {
-  for name in @eligible {
-    if @excluded.has(name) { fail refuse("\"{name}\" is both eligible and excluded") }
-  }
-
-  // If several exclusions look alike, a refusal names the last of them.
-  var exclusions = LookAlikes()
-  for key in reverse @excluded.keys() { _ = exclusions.add(@category_names[key]) }
-
-  var checked = Set<Text>()
-  for index, year in @years {
-    for item in year.items {
-      name: Str = match item.kind {
-        :cost(category) => category
-        :salary(_, some(_)) => budget.fringe_category
-        :salary(_, none) | :subaward(_) => continue
-      }
-
-      if @eligible.has(name) or @excluded.has(name) or not checked.add(name) { continue }
-      if @doubt_about(name, exclusions) is some(doubt) {
-        fail refuse("year {index + 1} has the category \"{name}\", which {doubt}")
-      }
-    }
-  }
-}
-
-// A category that's in neither list earns overhead, so it mustn't be a slip for an excluded one.
-fn Reader.doubt_about(self, unlisted: Str, exclusions: LookAlikes) -> Text? {
-  if @eligible.is_empty() and @near_miss(unlisted, exclusions) is some(doubt) { return doubt }
-
-  if unlisted == budget.fringe_category and @exclusion_that_mentions(unlisted) is some(excluded) {
-    return "isn't excluded, though \"{excluded}\" is. "
-      + `Write "exclude fringe" if it earns no overhead. `
-      + `If it does, write "eligible fringe", and list the other eligible categories too`
-  }
-
-  if @eligible.is_empty() { none } else { "is neither eligible nor excluded" }
-}
-
-fn Reader.exclusion_that_mentions(self, word: Str) -> Text? {
-  for name in @excluded {
-    if names.without_accents(name).contains(word) { return name }
-  }
-
-  none
-}
-
-// With no eligible list, only a slip in accents, punctuation or quoting can be told.
-fn Reader.near_miss(self, unlisted: Str, exclusions: LookAlikes) -> Text? {
-  // A salary's fringe has a category that no line needs to spell.
-  match try exclusions.likeness_of(@category_names.get(unlisted) else Name(unlisted)) {
-    :whole(excluded) => "looks like the excluded \"{excluded}\". {look_alike_advice}"
-    :word_by_word => {
-      "isn't excluded, though each of its words is. "
-        + "Put it in double quotes in the exclude line, or give it another name"
-    }
-  }
-}
-
 pub fn Reader.finish(take self) -> Proposal {
   fiscal_start = @fiscal_start else fail refuse("there's no \"fiscal-year-starts\" line")
   if @years.is_empty() { fail refuse("there's no \"year\" line") }
-  @check_categories()
+  @categories.check(@years)
   Proposal {
     policy: Policy {
       fiscal_start,
       rates: take @rates,
       caps: take @caps,
-      excluded: take @excluded,
+      excluded: @categories.excluded,
       subaward_threshold: take @subaward_threshold,
       fringe_rates: take @fringe_rates,
     },

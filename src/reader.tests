@@ -1,4 +1,5 @@
 import unicode
+import ./fields { Mistake }
 import ./helpers { day, proposal_of, span }
 
 const opening = """
@@ -494,7 +495,7 @@ fn expect_list_as_meant(keyword: Str, entries: [Entry]) {
 
   var reader = Reader()
   reader.read(line)
-  expect reader.excluded.union(reader.eligible)
+  expect reader.categories.excluded.union(reader.categories.eligible)
     == Set.of(entries.map(entry => names.key(entry.listed.written)))
 }
 
