@@ -7,26 +7,32 @@ import unicode
 pub type Name {
   pub readonly spelling: Text,
   pub readonly key: Text,
-  readings: Set<Text>,  // the keys that it could be taken for, beginning with its own
+  other_keys: Set<Text>,  // what else it could be taken for, which is nearly always nothing
 }
 
 const iota_subscript = "\u{345}"
 
-// A name nearly always has one reading. But Greek's iota subscript is a letter in a key, as it is
-// in capitals, and may also be left off as an accent.
+// Greek's iota subscript is a letter in a key, as it is in capitals, and may also be left off as an
+// accent.
 pub fn Name.new(take spelling: Text) -> Name {
-  own_key = key(spelling)
-  var readings = Set.of([own_key])
+  var other_keys = Set<Text>()
   letters = unicode.nfd(spelling)
-  if letters.contains(iota_subscript) { readings.add(key(letters.replace(iota_subscript, ""))) }
-  Name { spelling, key: own_key, readings }
+  if letters.contains(iota_subscript) { other_keys.add(key(letters.replace(iota_subscript, ""))) }
+  Name { key: key(spelling), spelling, other_keys }
+}
+
+// The keys that the name could be taken for, beginning with its own.
+fn Name.readings(self) -> List<Str> {
+  var all: List<Str> = [@key]
+  for other in @other_keys { all.push(other) }
+  all
 }
 
 // Takes in another spelling of the same name, which may have a reading of its own.
 pub fn Name.merge(edit self, other: Name) {
   require other.key == @key
 
-  @readings.add_all(other.readings)
+  @other_keys.add_all(other.other_keys)
 }
 
 pub const look_alike_advice = "Spell them alike, or give it another name"
@@ -39,7 +45,7 @@ pub fn LookAlikes.new() -> LookAlikes { LookAlikes {} }
 // Adds the name, and returns an earlier one that looks like it but isn't the same, if there is one.
 pub fn LookAlikes.add(edit self, name: Name) -> Name? {
   var look_alike: Name? = none
-  for reading in name.readings {
+  for reading in name.readings() {
     first = @by_outline.get_or_insert_by(outline(reading), () => name)
     if first.key != name.key and look_alike is none { look_alike = first }
   }
@@ -51,7 +57,7 @@ pub fn LookAlikes.add(edit self, name: Name) -> Name? {
 pub type Likeness = whole(key: Text) | word_by_word
 
 pub fn LookAlikes.likeness_of(self, name: Name) -> Likeness? {
-  for reading in name.readings {
+  for reading in name.readings() {
     if @by_outline.get(outline(reading)) is some(other) { return :whole(other.key) }
     if reading.split(' ').all(word => @by_outline.has(outline(word))) { return :word_by_word }
   }
