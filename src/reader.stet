@@ -20,7 +20,7 @@ pub type Reader {
   caps: Schedule<Amount> = Schedule<Amount>(),
   fringe_rates: Map<Text, Schedule<FringeRate>> = Map(),
   groups: LookAlikes = LookAlikes(),  // those that have a fringe rate
-  categories: Categories = Categories(),
+  pub readonly categories: Categories = Categories(),
   subaward_threshold: Threshold = :absent,
   subawards: LookAlikes = LookAlikes(),
   years: List<Year> = [],

@@ -1,24 +1,6 @@
 import unicode
 import ./fields { Mistake }
-import ./helpers { day, proposal_of, span }
-
-const opening = """
-  fiscal-year-starts 07-01
-  rate 50% from 2026-07-01 to 2027-06-30
-  year from 2027-01-01 to 2027-12-31
-  """
-
-// Returns the message for a line that follows the opening.
-fn refusal(line: Str) -> Text {
-  _ = proposal_of("{opening}\n{line}") catch e {
-    return match e {
-      BadLine(bad) => "{bad.line_number}: {bad.message}"
-      Mistake(mistake) => mistake.message
-    }
-  }
-
-  "accepted"
-}
+import ./helpers { day, opening, proposal_of, span, verdict }
 
 test "a file may have comments, blank lines, CR LF and a byte-order mark" {
   proposal = proposal_of(
@@ -35,18 +17,18 @@ test "a file may have comments, blank lines, CR LF and a byte-order mark" {
 }
 
 test "a line that's malformed is refused" {
-  expect refusal("costs travel Trip 5").ends_with(`but found "costs"`)
-  expect refusal("cost travel 500") == "4: expected an amount such as 1,250.00, but the line ends"
-  expect refusal("cost travel Trip -5") == `4: expected an amount such as 1,250.00, but found "-5"`
-  expect refusal(`cost travel " " 5`) == `4: expected a description, but found " "`
-  expect refusal("cost travel Trip 5 000") == `4: expected "from" and a date, but found "000"`
-  expect refusal("cost travel O'Hare 5").starts_with("4: a quote isn't closed")
-  expect refusal("cost travel Trip 5 on 2027-02-29")
+  expect verdict("costs travel Trip 5").ends_with(`but found "costs"`)
+  expect verdict("cost travel 500") == "4: expected an amount such as 1,250.00, but the line ends"
+  expect verdict("cost travel Trip -5") == `4: expected an amount such as 1,250.00, but found "-5"`
+  expect verdict(`cost travel " " 5`) == `4: expected a description, but found " "`
+  expect verdict("cost travel Trip 5 000") == `4: expected "from" and a date, but found "000"`
+  expect verdict("cost travel O'Hare 5").starts_with("4: a quote isn't closed")
+  expect verdict("cost travel Trip 5 on 2027-02-29")
     == `4: expected a date such as 2027-07-01, but found "2027-02-29"`
-  expect refusal("cost travel Trip 5 on 2027-02-28 x")
+  expect verdict("cost travel Trip 5 on 2027-02-28 x")
     == `4: expected the end of the line, but found "x"`
-  expect refusal("rate 0.5 from 2028-01-01").starts_with("4: expected a percentage")
-  expect refusal("exclude") == "4: expected a category, but the line ends"
+  expect verdict("rate 0.5 from 2028-01-01").starts_with("4: expected a percentage")
+  expect verdict("exclude") == "4: expected a category, but the line ends"
   expect proposal_of("fiscal-year-starts 02-29") fails BadLine {
     line_number: 1,
     message: `expected a month and day such as 07-01, but found "02-29"`,
@@ -56,29 +38,29 @@ test "a line that's malformed is refused" {
 test "a line can't be lost in a comment or a list, for want of a line feed" {
   before = each("# Our terms", "exclude tuition")
   line_break = each("\r", "\u{b}", "\u{c}", "\u{85}", "\u{2028}", "\u{2029}")
-  expect refusal("{before}{line_break}exclude equipment")
+  expect verdict("{before}{line_break}exclude equipment")
     == "4: this has a line break that isn't LF or CR LF. Save the file with one of those"
 }
 
-expect refusal("exclude tuition\r\r\nexclude equipment\r") == "accepted"
+expect verdict("exclude tuition\r\r\nexclude equipment\r") == "accepted"
 
 test "a line that contradicts another is refused" {
-  expect refusal("fiscal-year-starts 10-01") == "4: the fiscal year's start was already given"
-  expect refusal("rate 52% from 2027-06-30") == "4: this rate's dates overlap another rate's"
-  expect refusal("rate 52% from 2028-01-02 to 2028-01-01") == "4: 2028-01-01 is before 2028-01-02"
-  expect refusal("year from 2027-12-31 to 2028-06-30")
+  expect verdict("fiscal-year-starts 10-01") == "4: the fiscal year's start was already given"
+  expect verdict("rate 52% from 2027-06-30") == "4: this rate's dates overlap another rate's"
+  expect verdict("rate 52% from 2028-01-02 to 2028-01-01") == "4: 2028-01-01 is before 2028-01-02"
+  expect verdict("year from 2027-12-31 to 2028-06-30")
     == "4: this year has to start after the one before it, 2027-01-01 to 2027-12-31"
-  expect refusal("cost travel Trip 5 from 2027-12-01 to 2028-01-01")
+  expect verdict("cost travel Trip 5 from 2027-12-01 to 2028-01-01")
     == "4: these dates aren't within their budget year, 2027-01-01 to 2027-12-31"
 }
 
 test "the limits" {
-  expect refusal("rate 1000% from 2028-01-01") == "accepted"
-  expect refusal("rate 1000.0001% from 2028-01-01") == "4: a rate can't be above 1000%"
-  expect refusal("year from 2028-02-29 to 2029-02-28") == "accepted"
-  expect refusal("year from 2028-01-01 to 2029-01-01")
+  expect verdict("rate 1000% from 2028-01-01") == "accepted"
+  expect verdict("rate 1000.0001% from 2028-01-01") == "4: a rate can't be above 1000%"
+  expect verdict("year from 2028-02-29 to 2029-02-28") == "accepted"
+  expect verdict("year from 2028-01-01 to 2029-01-01")
     == "4: a budget year can't be longer than twelve months"
-  expect refusal("cost a b 1,000,000,000,000,000\ncost a b 0.01")
+  expect verdict("cost a b 1,000,000,000,000,000\ncost a b 0.01")
     == "5: the amounts add up to more than 1,000,000,000,000,000.00"
 }
 
@@ -96,10 +78,10 @@ test "salaries and caps" {
     proposal_of("{opening}\nsalary-cap 200,000 from 2027-01-01\nsalary Ada 250,000 8.3333%")
   expect proposal.policy.caps.on(day("2027-01-01")) == 200_000
   expect proposal.years[0].items[0].kind == :salary(8.3333, none)
-  expect refusal("salary Ada 250,000 100.0001%") == "4: a share of time can't be above 100%"
-  expect refusal("salary-cap 1 from 2027-01-01\nsalary-cap 2 from 2027-01-01")
+  expect verdict("salary Ada 250,000 100.0001%") == "4: a share of time can't be above 100%"
+  expect verdict("salary-cap 1 from 2027-01-01\nsalary-cap 2 from 2027-01-01")
     == "5: this cap's dates overlap another cap's"
-  expect refusal(each("cost Salaries Ada 250,000", "exclude salary"))
+  expect verdict(each("cost Salaries Ada 250,000", "exclude salary"))
     .ends_with("can't be a category")
 }
 
@@ -112,9 +94,9 @@ test "a subaward's name is the same in any case or spacing" {
 test "there's one threshold, and no way around it" {
   expect proposal_of("{opening}\nsubaward-threshold 25,000").policy.subaward_threshold
     == :fixed(25_000)
-  expect refusal("subaward-threshold 1\nsubaward-threshold 1")
+  expect verdict("subaward-threshold 1\nsubaward-threshold 1")
     == "5: the subaward threshold was already given"
-  expect refusal("cost {each("subaward", "Subawards")} Lake 90,000")
+  expect verdict("cost {each("subaward", "Subawards")} Lake 90,000")
     .ends_with("can't be a category")
 }
 
@@ -130,43 +112,19 @@ test "thresholds may be dated, in any order" {
 }
 
 test "a threshold that's malformed or overlapping is refused" {
-  expect refusal("subaward-threshold 25 000") == `4: expected the end of the line, but found "000"`
-  expect refusal("subaward-threshold 1 to 2027-06-30")
+  expect verdict("subaward-threshold 25 000") == `4: expected the end of the line, but found "000"`
+  expect verdict("subaward-threshold 1 to 2027-06-30")
     == `4: expected the end of the line, but found "to"`
-  expect refusal("subaward-threshold 25 000 from 2027-07-01")
+  expect verdict("subaward-threshold 25 000 from 2027-07-01")
     == `4: expected "from" and a date, but found "000"`
-  expect refusal("subaward-threshold 1 from 2027-07-01\nsubaward-threshold 1 from 2027-07-01")
+  expect verdict("subaward-threshold 1 from 2027-07-01\nsubaward-threshold 1 from 2027-07-01")
     == "5: this threshold's dates overlap another threshold's"
 }
 
 test "a threshold with no dates can't come before or after a dated one" {
   (first, second) = each(("1", "2 from 2027-07-01"), ("2 from 2027-07-01", "1"))
-  expect refusal("subaward-threshold {first}\nsubaward-threshold {second}")
+  expect verdict("subaward-threshold {first}\nsubaward-threshold {second}")
     == "5: a subaward threshold with no dates applies on every day, so it has to be the only one"
-}
-
-test "listing the eligible categories catches a misspelled one" {
-  lists = "exclude equipment\neligible travel"
-  expect refusal("cost Equipment Laser 5\ncost travel Trip 5\n{lists}") == "accepted"
-  expect refusal("cost equipmnet Laser 5\n{lists}")
-    == `year 1 has the category "equipmnet", which is neither eligible nor excluded`
-  expect refusal("{lists} equipment") == `"equipment" is both eligible and excluded`
-}
-
-test "a later list of categories adds to an earlier one" {
-  expect proposal_of("exclude tuition\n{opening}\nexclude equipment").policy.excluded.keys()
-    == ["tuition", "equipment"]
-  expect refusal("eligible travel\ncost travel Trip 5\neligible supplies") == "accepted"
-}
-
-test "a misspelled category is caught in any year" {
-  expect refusal("eligible travel\nyear on 2028-01-01\ncost travle Trip 5")
-    == `year 2 has the category "travle", which is neither eligible nor excluded`
-}
-
-test "a comma can't slip into an excluded category" {
-  expect refusal(each("exclude equipment, tuition", "exclude equipment,tuition"))
-    == "4: separate categories with spaces, and not with commas"
 }
 
 fn is_excluded(listed: Str, category: Str) -> Bool {
@@ -234,24 +192,11 @@ test "names that read differently are different" (first: Strokes, second: Stroke
   expect is_excluded(pasted_name(first), pasted_name(second)) == is_same
 }
 
-test "a category that only just misses its exclusion is refused" {
-  expect refusal("exclude patient care\ncost \"patient care\" Scans 48,000")
-    == `year 1 has the category "patient care", which isn't excluded, though each of its words is. `
-      + "Put it in double quotes in the exclude line, or give it another name"
-  expect refusal("exclude patient-care\ncost \"patient care\" Scans 48,000")
-    == `year 1 has the category "patient care", which looks like the excluded "patient-care". `
-      + "Spell them alike, or give it another name"
-  expect refusal("exclude tuition equipment.\ncost equipment Laser 48,000")
-    .contains(`looks like the excluded "equipment."`)
-  expect refusal(each("exclude equipment; tuition", "exclude equipment;tuition"))
-    == "4: separate categories with spaces, and not with semicolons"
-}
-
 test "punctuation doesn't get a subaward past its threshold" {
-  expect refusal("subaward \"Univ. of Iowa\" 5\nyear on 2028-01-01\nsubaward \"Univ of Iowa\" 5")
+  expect verdict("subaward \"Univ. of Iowa\" 5\nyear on 2028-01-01\nsubaward \"Univ of Iowa\" 5")
     == `6: "Univ of Iowa" looks like the subaward "Univ. of Iowa". `
       + "Spell them alike, or give it another name"
-  expect refusal("cost sub-award Lake 90,000").ends_with("can't be a category")
+  expect verdict("cost sub-award Lake 90,000").ends_with("can't be a category")
 }
 
 // A word of a name, with what may be written before it and after it.
@@ -298,15 +243,6 @@ test "names with different words are kept apart" (first: Phrase, second: Phrase)
   expect not is_excluded("other {plain(first)}", plain(second))
 }
 
-test "a category that's plainly different, or is listed as eligible, isn't doubted" {
-  lines = each(
-    "exclude equipment>5k\ncost equipment<5k Scale 900",
-    "exclude equipment\ncost \"equipment repair\" Laser 900",
-    "exclude equipment rent\neligible \"equipment rent\"\ncost \"equipment rent\" Laser 900",
-  )
-  expect refusal(lines) == "accepted"
-}
-
 test "stray quotes don't pair up, and swallow what's between them" {
   line = each(
     "cost travel O'Hare 5,000 # last year's 450",
@@ -314,7 +250,7 @@ test "stray quotes don't pair up, and swallow what's between them" {
     "exclude children's equipment women's",
     `exclude "tuition""equipment"`,
   )
-  expect refusal(line).starts_with("4: a quote isn't closed")
+  expect verdict(line).starts_with("4: a quote isn't closed")
 }
 
 test "a backslash is kept" {
@@ -324,7 +260,7 @@ test "a backslash is kept" {
 test "an exclude line that was pasted from a document is read as it looks, or refused" {
   expect proposal_of("{opening}\nexclude tuition\u{a0}equipment").policy.excluded.keys()
     == ["tuition", "equipment"]
-  expect refusal("exclude \u{201c}patient care\u{201d}")
+  expect verdict("exclude \u{201c}patient care\u{201d}")
     == `4: put a name in straight double quotes, as in "Lake State", and not in curly ones`
 }
 
@@ -345,11 +281,11 @@ test "each group has its own fringe rates, which may come anywhere" {
 }
 
 test "a fringe rate that's malformed, too high or overlapping is refused" {
-  expect refusal("fringe") == "4: expected a group of employees, but the line ends"
-  expect refusal("fringe 30% from 2027-01-01").starts_with("4: expected a percentage")
-  expect refusal("fringe staff 30%") == `4: expected "from" and a date, but the line ends`
-  expect refusal("fringe staff 100.0001% from 2027-01-01") == "4: a fringe rate can't be above 100%"
-  expect refusal("fringe staff 30% from 2026-07-01 to 2027-06-30\nfringe Staff 32% from 2027-06-30")
+  expect verdict("fringe") == "4: expected a group of employees, but the line ends"
+  expect verdict("fringe 30% from 2027-01-01").starts_with("4: expected a percentage")
+  expect verdict("fringe staff 30%") == `4: expected "from" and a date, but the line ends`
+  expect verdict("fringe staff 100.0001% from 2027-01-01") == "4: a fringe rate can't be above 100%"
+  expect verdict("fringe staff 30% from 2026-07-01 to 2027-06-30\nfringe Staff 32% from 2027-06-30")
     == `5: this fringe rate's dates overlap another's for "staff"`
 }
 
@@ -357,11 +293,11 @@ test "a salary may name a group, after its share of time and before its dates" {
   item = proposal_of("{opening}\nsalary Ada 5 20% fringe Faculty on 2027-03-04").years[0].items[0]
   expect item.kind == :salary(20, "faculty")
   expect item.dates == span("2027-03-04", "2027-03-04")
-  expect refusal("salary Ada 5 20% fringe") == "4: expected a group of employees, but the line ends"
-  expect refusal("salary Ada 5 20% on 2027-03-04 fringe faculty")
+  expect verdict("salary Ada 5 20% fringe") == "4: expected a group of employees, but the line ends"
+  expect verdict("salary Ada 5 20% on 2027-03-04 fringe faculty")
     == `4: expected the end of the line, but found "fringe"`
   line = each("salary Ada 5 20% fringe staff", "cost travel Trip 5", "subaward Lake 5")
-  expect refusal("{line} fringe faculty") == `4: expected "from" and a date, but found "fringe"`
+  expect verdict("{line} fringe faculty") == `4: expected "from" and a date, but found "fringe"`
 }
 
 test "groups that read the same are the same" (strokes: Strokes) {
@@ -379,13 +315,13 @@ fn two_fringe_rates(first: Str, second: Str) -> Text {
 
 test "groups that differ only in punctuation or spaces are refused" {
   group = each("post-doc", "post doc", "postdoc.")
-  expect refusal(two_fringe_rates("Postdoc", group))
+  expect verdict(two_fringe_rates("Postdoc", group))
     == "5: \"{group}\" looks like the group \"postdoc\". Spell them alike, or give it another name"
 }
 
 test "a group that's plainly different, or only looks like a subaward, isn't doubted" {
-  expect refusal(two_fringe_rates("staff<50%", "staff>50%")) == "accepted"
-  expect refusal("subaward post-doc 5\nfringe postdoc 20% from 2026-07-01") == "accepted"
+  expect verdict(two_fringe_rates("staff<50%", "staff>50%")) == "accepted"
+  expect verdict("subaward post-doc 5\nfringe postdoc 20% from 2026-07-01") == "accepted"
 }
 
 test "punctuation never hides a group's new rate" (phrase: Phrase) {
@@ -397,16 +333,6 @@ test "punctuation never hides a group's new rate" (phrase: Phrase) {
   }
 
   expect proposal.policy.fringe_rate(names.key(plain(phrase)), day("2027-07-01")) == 25
-}
-
-test "fringe is checked against the lists of categories, once a salary names a group" {
-  salary = "salary Ada 5 20% fringe faculty"
-  expect refusal("{salary}\neligible travel")
-    == `year 1 has the category "fringe", which is neither eligible nor excluded`
-  expect refusal("{salary}\nexclude tuition fringe.").contains(`looks like the excluded "fringe."`)
-  expect refusal("{salary}\neligible travel\n{each("eligible", "exclude")} Fringe") == "accepted"
-  expect refusal("salary Ada 5 20%\nfringe faculty 30% from 2027-01-01\neligible travel")
-    == "accepted"
 }
 
 // What someone may write to qualify a line, or to remark on it.
@@ -441,74 +367,8 @@ test "no kind of line takes in a date, a limit or a note that follows its end" {
   )
   aside = each(Aside.all).written
   expect proposal_of("{opening}\n{line} # {aside}") == proposal_of("{opening}\n{line}")
-  expect refusal("{line} {aside}").starts_with("4: ")
-  expect refusal("{line}# {aside}").starts_with("4: ")
-}
-
-// Words on either side of the rule for what needs quotes in a list of categories.
-table Listed  | written: Str               | needs_quotes: Bool {
-  word        | "tuition"                  | false
-  hyphenated  | "add-on"                   | false
-  longer      | "overtime"                 | false
-  limit       | "equipment>5k"             | false
-  number      | "5200"                     | false
-  account     | "5200-100-1"               | false
-  long_code   | "2028-01-011"              | false
-  lettered    | "fy28-01-01"               | false
-  accented    | "\u{e9}quipement"          | false
-  okina       | "\u{2bb}ohana"             | false
-  han         | "\u{5b66}\u{8cbb}"         | false
-  arabic_five | "\u{665}"                  | false
-  pasted_word | "\u{200b}rent"             | false
-  since       | "from"                     | true
-  until       | "TO"                       | true
-  one_day     | "oN"                       | true
-  over        | "Over"                     | true
-  under       | "under"                    | true
-  above       | "above"                    | true
-  below       | "be\u{ad}low"              | true
-  date        | "2028-01-01"               | true
-  no_such_day | "2028-02-30"               | true
-  pasted_date | "2028\u{2011}01\u{2011}01" | true
-  hash_inside | "tuition#2"                | true
-  hash_at_end | "tuition#"                 | true
-  slashes     | "//"                       | true
-  sign        | ">5000"                    | true
-  euros       | "\u{20ac}5000"             | true
-  numero      | "\u{2116}5"                | true
-}
-
-data Entry { listed: Listed, is_quoted: Bool }
-type Entries = List<Entry> where 1 <= it.size <= 4
-
-fn Entry.written(self) -> Text {
-  if @is_quoted { "\"{@listed.written}\"" } else { @listed.written }
-}
-
-fn expect_list_as_meant(keyword: Str, entries: [Entry]) {
-  line = "{keyword} {entries.map(entry => entry.written()).join(" ")}"
-  if entries.first_where(entry => entry.listed.needs_quotes and not entry.is_quoted)
-      is some(first) {
-    expect refusal(line).starts_with("4: \"{first.listed.written}\" ")
-    return
-  }
-
-  var reader = Reader()
-  reader.read(line)
-  expect reader.categories.excluded.union(reader.categories.eligible)
-    == Set.of(entries.map(entry => names.key(entry.listed.written)))
-}
-
-test "a list has just the categories that were meant, or its first other word is named" (
-  entries: Entries,
-) {
-  expect_list_as_meant(each("exclude", "eligible"), entries)
-}
-
-test "any word can be a category, in quotes or on a cost line" {
-  listed = each(Listed.all)
-  expect_list_as_meant("exclude", [Entry { listed, is_quoted: each(false, true) }])
-  expect refusal("cost {listed.written} Kit 5") == "accepted"
+  expect verdict("{line} {aside}").starts_with("4: ")
+  expect verdict("{line}# {aside}").starts_with("4: ")
 }
 
 // Where two spellings of a name can meet, and how it's refused there if they only look alike.
@@ -606,15 +466,6 @@ test "two spellings of a name are one name, or are refused" (name: Respellings) 
   expect each(Place.all).outcome(first, second) is :one_name | :look_alikes
 }
 
-test "accents and missing quotes never make an excluded cost eligible" {
-  (listed, category) = each(
-    ("caf\u{e9} cr\u{e8}me", "cafe creme"),
-    ("cafe creme", "caf\u{e9} cr\u{e8}me"),
-    ("\u{3c9} \u{3b7}", "\u{1ff3} \u{1fc3}"),
-  )
-  expect refusal("exclude {listed}\ncost \"{category}\" Kit 5").contains("each of its words is")
-}
-
 test "names that differ in more than accents stay apart" {
   (first, second) = each(
     ("Troms\u{f8}", "Tromso"),
@@ -627,65 +478,6 @@ test "names that differ in more than accents stay apart" {
     ("x\u{915}\u{941}\u{932}", "x\u{915}\u{932}"),  // a Hindi vowel sign
   )
   expect_everywhere(first, second, :two_names)
-}
-
-test "an accent isn't doubted in a category that's listed as eligible, or isn't excluded" {
-  lines = each(
-    "exclude r\u{e9}sum\u{e9}\neligible resume\ncost resume Kit 5",
-    "cost r\u{e9}sum\u{e9} Kit 5\ncost resume Kit 5",
-    "cost salari\u{e9}s Kit 5",
-  )
-  expect refusal(lines) == "accepted"
-}
-
-// What may be written on either side of "fringe", in the name of a category.
-table Affix | written: Str {
-  nothing   | ""
-  plural    | "s"
-  spaced    | " benefits "
-  hyphened  | "-staff-"
-  joined    | "Employee"
-  stop      | "."
-}
-
-table FringeSpelling | written: Str {
-  lower              | "fringe"
-  upper              | "FRINGE"
-  accented           | "fring\u{e9}"
-  pasted             | "frin\u{ad}ge"
-}
-
-table FringeCharge | line: Str {
-  by_group         | "salary Ada 5 20% fringe faculty"
-  by_cost          | "cost Fringe Ada 5"
-  in_a_later_year  | "year on 2028-01-01\ncost fringe Ada 5"
-}
-
-test "if an exclusion mentions fringe, fringe earns overhead only when it's listed as eligible" (
-  before: Affix,
-  spelling: FringeSpelling,
-  after: Affix,
-  charge: FringeCharge,
-) {
-  category = "{before.written}{spelling.written}{after.written}"
-  lines = "{charge.line}\nexclude tuition \"{category}\" rent"
-  if names.key(category) == "fringe" {
-    expect refusal(lines) == "accepted"
-    return
-  }
-
-  expect refusal("{lines}\n{each("", "eligible travel")}").contains("\"{names.key(category)}\"")
-  expect proposal_of("{opening}\n{lines}\nexclude fringe").policy.excluded.has("fringe")
-  expect not proposal_of("{opening}\n{lines}\neligible fringe").policy.excluded.has("fringe")
-}
-
-test "fringe isn't doubted if none is charged, or no exclusion mentions it" {
-  lines = each(
-    "exclude \"fringe benefits\"\nfringe faculty 30% from 2027-01-01\nsalary Ada 5 20%",
-    "exclude \"fringe benefits\"\ncost \"fringe benefits\" Ada 5\ncost travel Trip 5",
-    "exclude benefits \"staff ring equipment\"\nsalary Ada 5 20% fringe faculty",
-  )
-  expect refusal(lines) == "accepted"
 }
 
 // The marks that are typed for an apostrophe, and each character that Unicode makes into one of
@@ -742,20 +534,6 @@ test "the dot on an i is an accent, and plain I and i are one letter" {
 }
 
 test "a refusal names a subaward by its first spelling" {
-  expect refusal("subaward Lake 5\nsubaward LAKE 5\nsubaward Lake. 5")
+  expect verdict("subaward Lake 5\nsubaward LAKE 5\nsubaward Lake. 5")
     .starts_with(`6: "Lake." looks like the subaward "Lake".`)
-}
-
-test "if a category looks like several exclusions, the last is named" {
-  expect refusal("exclude add-on add.on add-on\ncost addon Kit 5")
-    .contains(`looks like the excluded "add.on"`)
-}
-
-test "every spelling of a category counts, whichever line it's on" {
-  lines = each(
-    "exclude α\ncost αι Kit 5\ncost ᾳ Kit 5",
-    "exclude αι\ncost α Kit 5\ncost ᾳ Kit 5",
-    "exclude αι ᾳ\ncost α Kit 5",
-  )
-  expect refusal(lines).contains("looks like the excluded")
 }
