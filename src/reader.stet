@@ -1,5 +1,4 @@
 // Reads the input files. README.md describes their format.
-import unicode
 import ./budget { Item, Kind, Year }
 import ./categories { Categories }
 import ./days { FiscalStart, Span }
