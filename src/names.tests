@@ -11,7 +11,11 @@ table Place | refusal: Str {
   exclusion | "looks like the excluded"
 }
 
-type Outcome = one_name | look_alikes | two_names
+type Outcome =
+  | one_name
+  | look_alikes
+  | two_names
+  | not_a_category  // It has a comma or a semicolon, which only the other places allow.
 
 // Two names have an allowance each, or a rate each, or the second escapes the first's exclusion.
 fn Place.outcome(self, first: Str, second: Str) -> Outcome {
@@ -21,6 +25,7 @@ fn Place.outcome(self, first: Str, second: Str) -> Outcome {
       Mistake(mistake) => mistake.message
     }
 
+    if self is :exclusion and message.starts_with("separate categories") { return :not_a_category }
     expect message.contains(@refusal)
     expect [first, second].all(name => message.contains(name) or message.contains(key(name)))
     return :look_alikes
@@ -32,9 +37,7 @@ fn Place.outcome(self, first: Str, second: Str) -> Outcome {
 fn Place.has_one_name(self, first: Str, second: Str) -> Bool {
   match self {
     :subawards => is_one_subaward(first, second)
-    :groups => {
-      proposal_of("{opening}\n{two_fringe_rates(first, second)}").policy.fringe_rates.size == 1
-    }
+    :groups => is_one_group(first, second)
     :exclusion => is_excluded(first, second)
   }
 }
@@ -46,6 +49,19 @@ fn is_one_subaward(first: Str, second: Str) -> Bool {
 
 fn two_fringe_rates(first: Str, second: Str) -> Text {
   "fringe \"{first}\" 20% from 2026-07-01\nfringe \"{second}\" 25% from 2027-07-01"
+}
+
+// If they're one group, a salary that names the first gets the second's later rate.
+fn is_one_group(first: Str, second: Str) -> Bool {
+  proposal = proposal_of("""
+    {opening}
+    {two_fringe_rates(first, second)}
+    salary Ada 5 20% fringe "{first}"
+    """)
+  is_one = proposal.policy.fringe_rates.size == 1
+  group = proposal.years[0].groups().keys()[0]
+  expect proposal.policy.fringe_rate(group, day("2027-07-01")) == if is_one { 25 } else { 20 }
+  is_one
 }
 
 fn is_excluded(listed: Str, category: Str) -> Bool {
@@ -60,12 +76,32 @@ fn expect_everywhere(first: Str, second: Str, expected: Outcome) {
   }
 }
 
+// A name is drawn as a list of pieces from one of the tables below, with two styles for each piece.
+data Style { before: u8 = 0, spelling: u8 = 0, after: u8 = 0 }
+data Drawn<P> { piece: P, first: Style, second: Style }
+
+trait Piece { written(self, style: Style) -> Text }
+
+fn pick(options: [Str], choice: u8) -> Text { options[Int(choice) % options.size] }
+
+data Spellings { plain: Text, first: Text, second: Text }
+
+// The plain spelling takes each piece's first option, and has `gap` between the pieces.
+fn spellings_of<P: Piece>(name: [Drawn<P>], gap: Str = "") -> Spellings {
+  Spellings {
+    plain: name.map(drawn => drawn.piece.written(Style {})).join(gap),
+    first: name.map(drawn => drawn.piece.written(drawn.first)).join(""),
+    second: name.map(drawn => drawn.piece.written(drawn.second)).join(""),
+  }
+}
+
 // Case, spacing and typography
 
-test "a subaward's name is the same in any case or spacing" {
+test "a name is the same in any case or spacing" {
   name = each("Lake State", "LAKE  state", " Lake\u{a0}State ")
   proposal = proposal_of("{opening}\nsubaward \"{name}\" 5")
   expect proposal.years[0].items[0].kind == :subaward("lake state")
+  expect_everywhere(name, "lake state", :one_name)
 }
 
 test "a name that was pasted from a document is the same as one that was typed" {
@@ -76,8 +112,7 @@ test "a name that was pasted from a document is the same as one that was typed" 
     ("equipment", "equipment\u{200b}"),
     ("equipment", "equip\u{ad}ment"),
   )
-  expect is_one_subaward(typed, pasted)
-  expect is_excluded(pasted, typed)
+  expect_everywhere(typed, pasted, :one_name)
 }
 
 // A piece of a name, and the ways in which a keyboard, a word processor or a PDF may write it.
@@ -95,41 +130,32 @@ table Glyph  | spellings: [Str] {
 
 const invisibles: [Str] = ["", "\u{ad}", "\u{200b}", "\u{200e}", "\u{2060}", "\u{feff}"]
 
-data Stroke { glyph: Glyph, spelling: u8, invisible: u8 }
-type Strokes = List<Stroke> where it.size > 0
-
-fn pasted_name(strokes: [Stroke]) -> Text {
-  strokes
-    .map(stroke => {
-      spellings = stroke.glyph.spellings
-      spellings[Int(stroke.spelling) % spellings.size]
-        + invisibles[Int(stroke.invisible) % invisibles.size]
-    })
-    .join("")
+Glyph is Piece {
+  fn written(self, style: Style) -> Text {
+    pick(@spellings, style.spelling) + pick(invisibles, style.after)
+  }
 }
 
-fn typed_name(strokes: [Stroke]) -> Text {
-  strokes.map(stroke => stroke.glyph.spellings[0]).join("")
+type Glyphs = List<Drawn<Glyph>> where it.size > 0
+
+test "names that read the same are the same" (glyphs: Glyphs) {
+  name = spellings_of(glyphs)
+  expect_everywhere(name.plain, name.first, :one_name)
+  expect_everywhere(name.first, name.second, :one_name)
 }
 
-test "names that read the same are the same" (strokes: Strokes) {
-  expect is_one_subaward(typed_name(strokes), pasted_name(strokes))
-  expect is_excluded(pasted_name(strokes), typed_name(strokes))
-}
+test "names that read differently are different" (glyphs: Glyphs, other_glyphs: Glyphs) {
+  name = spellings_of(glyphs)
+  other = spellings_of(other_glyphs)
+  expected: Outcome = if name.plain == other.plain {
+    :one_name
+  } else if name.plain.replace("\u{e9}", "e") == other.plain.replace("\u{e9}", "e") {
+    :look_alikes
+  } else {
+    :two_names
+  }
 
-test "groups that read the same are the same" (strokes: Strokes) {
-  proposal = proposal_of("""
-    {opening}
-    fringe "{pasted_name(strokes)}" 30% from 2027-01-01
-    salary Ada 5 20% fringe "{typed_name(strokes)}"
-    """)
-  expect proposal.years[0].groups() == Set.of(proposal.policy.fringe_rates.keys())
-}
-
-test "names that read differently are different" (first: Strokes, second: Strokes) {
-  is_same = typed_name(first) == typed_name(second)
-  expect is_one_subaward(pasted_name(first), pasted_name(second)) == is_same
-  expect is_excluded(pasted_name(first), pasted_name(second)) == is_same
+  expect_everywhere(name.first, other.first, expected)
 }
 
 // The marks that are typed for an apostrophe, and each character that Unicode makes into one of
@@ -182,51 +208,41 @@ table Word | spelling: Str {
   year     | "2027"
 }
 
-data Punctuated { word: Word, before: u8, after: u8 }
-type Phrase = List<Punctuated> where 1 <= it.size <= 3
-
 const marks: [Str] = ["", " ", ".", ",", ";", ":", "-", "_", "/", "(", ")", "&", "*", "\u{1a}"]
 
-fn mark(choice: u8) -> Str { marks[Int(choice) % marks.size] }
-
-fn plain(phrase: Phrase) -> Text { phrase.map(part => part.word.spelling).join(" ") }
-
-fn punctuated(phrase: Phrase) -> Text {
-  phrase.map(part => "{mark(part.before)}{part.word.spelling}{mark(part.after)}").join("")
+Word is Piece {
+  fn written(self, style: Style) -> Text {
+    "{pick(marks, style.before)}{@spelling}{pick(marks, style.after)}"
+  }
 }
 
-test "punctuation or missing quotes never make an excluded cost eligible" (phrase: Phrase) {
-  (listed, category) = each(
-    ("\"{punctuated(phrase)}\"", plain(phrase)),
-    ("\"{plain(phrase)}\"", punctuated(phrase)),
-    (plain(phrase), plain(phrase)),
-  )
-  proposal = proposal_of("{opening}\nexclude {listed}\ncost \"{category}\" Kit 5") catch _ {
-    return
+type Words = List<Drawn<Word>> where 1 <= it.size <= 3
+
+test "punctuation never makes a second name" (words: Words) {
+  name = spellings_of(words, gap: " ")
+  for place in Place.all {
+    expect place.outcome(name.plain, name.first) is not :two_names
+    expect place.outcome(name.first, name.plain) is not :two_names
+  }
+}
+
+test "an exclusion that lacks only its quotes never leaves its cost eligible" (words: Words) {
+  name = spellings_of(words, gap: " ").plain
+  proposal = proposal_of("{opening}\nexclude {name}\ncost \"{name}\" Kit 5") catch _ { return }
+  expect proposal.years[0].items[0].kind is :cost(category)
+    and proposal.policy.excluded.has(category)
+}
+
+test "names with different words are kept apart" (words: Words, other_words: Words) {
+  name = spellings_of(words, gap: " ")
+  other = spellings_of(other_words, gap: " ")
+  if name.plain == other.plain { return }
+  for place in [Place.subawards, :groups] {
+    expect place.outcome(name.first, other.first) == :two_names
   }
 
-  expect proposal.years[0].items[0].kind is :cost(name) and proposal.policy.excluded.has(name)
-}
-
-test "punctuation never gives a subaward a second allowance" (phrase: Phrase) {
-  expect is_one_subaward(plain(phrase), punctuated(phrase)) catch _ { return }
-}
-
-test "punctuation never hides a group's new rate" (phrase: Phrase) {
-  proposal = proposal_of(
-    "{opening}\n{two_fringe_rates(plain(phrase), punctuated(phrase))}"
-  ) catch BadLine(bad) {
-    expect bad.message.contains("looks like the group")
-    return
-  }
-
-  expect proposal.policy.fringe_rate(key(plain(phrase)), day("2027-07-01")) == 25
-}
-
-test "names with different words are kept apart" (first: Phrase, second: Phrase) {
-  if plain(first) == plain(second) { return }
-  expect not is_one_subaward(punctuated(first), punctuated(second))
-  expect not is_excluded("other {plain(first)}", plain(second))
+  // An exclusion needs a word of its own, since excluding "care" casts doubt on "care care".
+  expect_everywhere("other {name.plain}", other.plain, :two_names)
 }
 
 // Accents
@@ -294,24 +310,18 @@ table Syllable | spellings: [Str] {
   kana_ga      | ["\u{304c}", "\u{304b}\u{3099}"]
 }
 
-data Respelled { syllable: Syllable, first: u8, second: u8 }
-type Respellings = List<Respelled> where 1 <= it.size <= 4
-
-fn Syllable.spelled(self, choice: u8) -> Str { @spellings[Int(choice) % @spellings.size] }
-
-fn both_spellings(name: [Respelled]) -> (Text, Text) {
-  (
-    name.map(part => part.syllable.spelled(part.first)).join(""),
-    name.map(part => part.syllable.spelled(part.second)).join(""),
-  )
+Syllable is Piece {
+  fn written(self, style: Style) -> Text { pick(@spellings, style.spelling) }
 }
 
-test "two spellings of a name are one name, or are refused" (name: Respellings) {
-  (first, second) = both_spellings(name)
-  expect each(Place.all).outcome(first, second) is :one_name | :look_alikes
+type Syllables = List<Drawn<Syllable>> where 1 <= it.size <= 4
+
+test "two spellings of a name are one name, or are refused" (syllables: Syllables) {
+  name = spellings_of(syllables)
+  expect each(Place.all).outcome(name.first, name.second) is :one_name | :look_alikes
 }
 
-// What a refusal says
+// Refusals of subawards and groups
 
 test "punctuation doesn't get a subaward past its threshold" {
   expect verdict("subaward \"Univ. of Iowa\" 5\nyear on 2028-01-01\nsubaward \"Univ of Iowa\" 5")
