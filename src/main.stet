@@ -37,8 +37,8 @@ fn run(options: Options) {
       :no_fringe_rate(group, day) => {
         "no fringe rate for \"{group}\" covers {days.date(day)}, when a salary names that group"
       }
-      :no_threshold => "there's a subaward, but no \"subaward-threshold\" line"
-      :no_threshold_on(day) => {
+      :threshold_never_given => "there's a subaward, but no \"subaward-threshold\" line"
+      :no_threshold(day) => {
         "no subaward threshold covers {days.date(day)}, when a subaward is charged"
       }
     })

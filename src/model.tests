@@ -616,7 +616,7 @@ fn Proposal.gaps(self) -> List<Gap> {
 
     for item in year.items {
       if item.what is :subaward(_) and @threshold is none and @dated_thresholds.is_empty() {
-        gaps.push(:no_threshold)
+        gaps.push(:threshold_never_given)
       }
 
       if item.what is :salary(_, _, _) and not @caps.is_empty() {
@@ -632,7 +632,7 @@ fn Proposal.gaps(self) -> List<Gap> {
   }
 
   if not @dated_thresholds.is_empty() and @days_without_threshold().min() is some(day) {
-    gaps.push(:no_threshold_on(day))
+    gaps.push(:no_threshold(day))
   }
 
   gaps

@@ -34,8 +34,8 @@ pub type Gap =
   | no_rate(Day)
   | no_cap(Day)
   | no_fringe_rate(group: Text, Day)
-  | no_threshold
-  | no_threshold_on(Day)
+  | no_threshold(Day)
+  | threshold_never_given  // There's a subaward, and no threshold for any day at all.
 
 pub fn Policy.terms_on(self, day: Day) -> Terms? {
   claim (result is none) == (@rates.on(day) is none)

@@ -270,35 +270,15 @@ fn share_of(
   period = periods[at]
   match item.kind {
     :cost(category) => cost_share(item, period, policy.excluded.has(category))
-    :salary(effort, group) => {
-      if lacks_cap(policy, item, period) {
-        fail Gap.no_cap(max(item.dates.first, period.dates.first))
-      }
-
+    :salary(effort, _) => {
+      check_cap(policy, item, period)
+      fringe_terms = fringe_terms_for(policy, year, item, period)
       work = Work { effort, dates: item.dates, year_length: year.length() }
-      var share = salary_share(Salary { annual: item.amount, work }, periods, at)
-      if group is some(named) and item.dates.days_in(period.dates) > 0 {
-        rate = policy.fringe_rate(named, period.dates.first)
-          else fail Gap.no_fringe_rate(named, first_day_paid(year, named, period.dates))
-        share.fringe = fringe_on(share, rate, policy.excluded.has(budget.fringe_category))
-      }
-
-      share
+      salary_share(Salary { annual: item.amount, work }, fringe_terms, periods, at)
     }
     :subaward(key) => {
-      if policy.subaward_threshold is :absent { fail Gap.no_threshold }
-      threshold = period.terms.threshold else {
-        if item.dates.days_in(period.dates) == 0 {
-          return Share { charged: 0, eligible: 0, treatment: :allowance(key, 0) }
-        }
-
-        fail Gap.no_threshold_on(first_day_of_a_subaward(year, period.dates))
-      }
-
-      charged = proration.cost_share(item.amount, item.dates, period.dates)
-      left_before = allowances.left_for(key, threshold)
-      eligible = allowances.spend(key, charged, threshold)
-      Share { charged, eligible, treatment: :allowance(key, left_before) }
+      check_threshold(policy, year, item, period)
+      subaward_share(item, key, period, edit allowances)
     }
   }
 }
@@ -313,30 +293,67 @@ fn cost_share(item: Item, period: Period, is_excluded: Bool) -> Share {
 }
 
 // If a sponsor has caps, a day without one is an oversight, and doesn't mean that pay is uncapped.
-fn lacks_cap(policy: Policy, item: Item, period: Period) -> Bool {
-  is_worked = item.dates.days_in(period.dates) > 0
-  is_worked and period.terms.cap is none and not policy.caps.entries.is_empty()
+fn check_cap(policy: Policy, salary: Item, period: Period) {
+  is_worked = salary.dates.days_in(period.dates) > 0
+  if is_worked and period.terms.cap is none and not policy.caps.entries.is_empty() {
+    fail Gap.no_cap(max(salary.dates.first, period.dates.first))
+  }
 }
 
-fn salary_share(salary: Salary, periods: [Period], at: Size) -> Share {
+data FringeTerms { rate: FringeRate, is_excluded: Bool }
+
+// A salary has fringe only if it names a group, and only in the periods that it's paid in.
+fn fringe_terms_for(policy: Policy, year: Year, salary: Item, period: Period) -> FringeTerms? {
+  :salary(_, some(group)) = salary.kind else return none
+  if salary.dates.days_in(period.dates) == 0 { return none }
+  rate = policy.fringe_rate(group, period.dates.first)
+    else fail Gap.no_fringe_rate(group, first_day_paid(year, group, period.dates))
+  FringeTerms { rate, is_excluded: policy.excluded.has(budget.fringe_category) }
+}
+
+fn FringeTerms.fringe_on(self, charged: Amount, excess: Amount) -> Fringe {
+  Fringe {
+    rate: @rate,
+    charged: money.fringe(charged, @rate),
+    on_excess: money.fringe(excess, @rate),
+    is_excluded: @is_excluded,
+  }
+}
+
+fn salary_share(salary: Salary, fringe_terms: FringeTerms?, periods: [Period], at: Size) -> Share {
   require at < periods.size
   claim is_salary_step(salary, periods, at, result)
 
   proof salaries.allowed_is_at_most_paid(salary, periods, at)
-  paid = salary.share(:paid, periods, at)
   cap = salary.exceeded_cap(periods[at])
-    else return Share { charged: paid, eligible: paid, treatment: :in_full }
-  charged = salary.share(:allowed, periods, at)
-  Share { charged, eligible: charged, treatment: :capped(cap, paid - charged) }
+  paid = salary.share(:paid, periods, at)
+  charged = if cap is none { paid } else { salary.share(:allowed, periods, at) }
+  excess: Amount = paid - charged
+  Share {
+    charged,
+    eligible: charged,
+    treatment: if cap is some(exceeded) { :capped(exceeded, excess) } else { :in_full },
+    fringe: fringe_terms?.fringe_on(charged, excess),
+  }
 }
 
-fn fringe_on(salary: Share, rate: FringeRate, is_excluded: Bool) -> Fringe {
-  Fringe {
-    rate,
-    charged: money.fringe(salary.charged, rate),
-    on_excess: money.fringe(salary.excess(), rate),
-    is_excluded,
+// A subaward needs a threshold on just its own days.
+fn check_threshold(policy: Policy, year: Year, subaward: Item, period: Period) {
+  if policy.subaward_threshold is :absent { fail Gap.threshold_never_given }
+  if period.terms.threshold is none and subaward.dates.days_in(period.dates) > 0 {
+    fail Gap.no_threshold(first_day_of_a_subaward(year, period.dates))
   }
+}
+
+fn subaward_share(item: Item, key: Str, period: Period, edit allowances: Allowances) -> Share {
+  // Every line has a share of every period. If this one has no threshold, then the subaward has no
+  // days in it, or check_threshold would have refused it. So it's charged nothing.
+  threshold = period.terms.threshold
+    else return Share { charged: 0, eligible: 0, treatment: :allowance(key, 0) }
+  charged = proration.cost_share(item.amount, item.dates, period.dates)
+  left_before = allowances.left_for(key, threshold)
+  eligible = allowances.spend(key, charged, threshold)
+  Share { charged, eligible, treatment: :allowance(key, left_before) }
 }
 
 fn first_day_paid(year: Year, group: Str, dates: Span) -> Day {

@@ -186,7 +186,7 @@ test "a subaward needs a threshold on just its own days, and the first without o
 
   expect part_totals(policy, [Year { dates, items: items[..1] }]).map(totals => totals.eligible)
     == [0, 1000, 0, 0]
-  expect calculate(policy, [Year { dates, items }]) fails Gap.no_threshold_on(day("2027-04-01"))
+  expect calculate(policy, [Year { dates, items }]) fails Gap.no_threshold(day("2027-04-01"))
 }
 
 // The cap is 225,000, and the faculty's fringe rate is 30% for 2027.
