@@ -1,4 +1,5 @@
-// Facts that the worksheet's proofs need. Nothing here is a rule, and none of it runs.
+// Why a line that the terms cover can be priced, and why its shares add back up. Nothing here is a
+// rule, and none of it runs.
 part of worksheet
 
 spec fn can_price(policy: Policy, item: Item, period: Period) -> Bool {
@@ -28,66 +29,6 @@ proof fn covered_item_has_a_price(policy: Policy, item: Item, period: Period) {
   }
 
   claim if has_terms_for(policy, item) { can_price(policy, item, period) }
-}
-
-// These restate the subaward rules in terms of the allowances that the code keeps.
-spec fn parts_show_what_is_left(before: Allowances, parts: [Part]) -> Bool {
-  every at, part in parts {
-    every line, share in part.shares {
-      if share.treatment is :allowance(key, _) {
-        spent = before.spent_by(key).units
-          + parts[..at].sum(other => other.charged_to(key))
-          + part.shares[..line].sum(other => other.charged_to(key))
-        draws_on(share, max(threshold_in(part.period) - spent, 0))
-      }
-    }
-  }
-}
-
-spec fn shares_show_what_is_left(period: Period, before: Allowances, shares: [Share]) -> Bool {
-  every line, share in shares {
-    if share.treatment is :allowance(key, _) {
-      spent = before.spent_by(key).units + shares[..line].sum(other => other.charged_to(key))
-      draws_on(share, max(threshold_in(period) - spent, 0))
-    }
-  }
-}
-
-// Each of a year's parts gets first dollars, given the allowances at the start of that year.
-spec fn parts_count_first_dollars(before: Allowances, parts: [Part]) -> Bool {
-  every at, part in parts {
-    every key: Text {
-      is_first_dollars(
-        threshold_in(part.period),
-        before.spent_by(key).units + parts[..at].sum(other => other.charged_to(key)),
-        part.charged_to(key),
-        part.eligible_of(key),
-      )
-    }
-  }
-}
-
-// These two say that the allowances went from `before` to `after` by giving out first dollars.
-spec fn parts_draw(before: Allowances, after: Allowances, parts: [Part]) -> Bool {
-  parts_count_first_dollars(before, parts) and every key: Text {
-    after.spent_by(key).units
-      == before.spent_by(key).units + parts.sum(part => part.charged_to(key))
-  }
-}
-
-spec fn shares_draw(
-  period: Period,
-  before: Allowances,
-  after: Allowances,
-  shares: [Share],
-) -> Bool {
-  every key: Text {
-    spent = before.spent_by(key).units
-    charged = shares.sum(share => share.charged_to(key))
-    eligible = shares.sum(share => share.eligible_of(key))
-    after.spent_by(key).units == spent + charged
-      and is_first_dollars(threshold_in(period), spent, charged, eligible)
-  }
 }
 
 // Each share is a step in its line's running total, so the shares add up to where that ends.

@@ -255,20 +255,8 @@ spec fn is_charged_under(parts: [Part], key: Text, low: Int, high: Int) -> Bool 
   }
 }
 
-// For the grant's opening years.
-spec fn counts_first_dollars(policy: Policy, sheets: [YearSheet]) -> Bool {
-  every key: Text {
-    is_first_dollars(
-      threshold_of(policy),
-      0,
-      sheets.sum(sheet => sheet.charged_to(key)),
-      sheets.sum(sheet => sheet.eligible_of(key)),
-    )
-  }
-}
-
 // For the end of each part of a year, given all the years before it.
-spec fn each_part_counts_first_dollars(
+spec fn running_totals_count_first_dollars(
   policy: Policy,
   earlier: [YearSheet],
   parts: [Part],

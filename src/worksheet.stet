@@ -112,37 +112,34 @@ pub fn calculate(policy: Policy, years: [Year]) -> List<YearSheet> {
     every at in 0..years.size { keeps_to_the_caps(years[at], result[at]) }
   }
 
+  // Each line of a subaward shows what's left of the threshold after all of the subaward's earlier
+  // spending, and is eligible up to that.
+  claim if succeeds {
+    every at, sheet in result { each_line_shows_what_is_left(result[..at], sheet.parts) }
+  }
+
   // In each part, a subaward earns overhead on just those of its dollars that are among its first,
   // up to the threshold in force there.
   claim if succeeds {
     every at, sheet in result { each_part_keeps_to_its_threshold(result[..at], sheet.parts) }
   }
 
-  // With one threshold, just a subaward's first dollars have earned overhead by each year's end.
-  claim if succeeds and has_one_threshold(policy) {
-    every count in 0..=result.size { counts_first_dollars(policy, result[..count]) }
-  }
-
-  // That holds within a year too, so the allowance goes to the earliest parts, and gets their
-  // rates.
+  // From the grant's start to the end of any part, and so of any year, just a subaward's first
+  // dollars have earned overhead, if there's one threshold. So they get the earliest parts' rates.
   claim if succeeds and has_one_threshold(policy) {
     every at, sheet in result {
-      each_part_counts_first_dollars(policy, result[..at], sheet.parts)
+      running_totals_count_first_dollars(policy, result[..at], sheet.parts)
     }
   }
 
-  claim if succeeds {
-    every at, sheet in result { each_line_shows_what_is_left(result[..at], sheet.parts) }
-  }
-
-  // However many years it runs for, no subaward earns overhead on more than the threshold.
+  // Over the whole grant, no subaward earns overhead on more than its one threshold.
   claim if succeeds and has_one_threshold(policy) {
     every key: Text {
       result.sum(sheet => sheet.eligible_of(key)) <= threshold_of(policy)
     }
   }
 
-  // However often the threshold changes, the allowance never renews, and isn't lost either.
+  // Over the whole grant, the allowance never renews and isn't lost, however the threshold changes.
   claim if succeeds {
     every key: Text { earns_between_its_thresholds(result, key) }
   }
