@@ -51,6 +51,7 @@ Subawards:
 - Only dated thresholds are shown in the headings of parts, even if there's just one.
 
 Categories:
+- Several `exclude` lines add up to one list, and so do several `eligible` lines.
 - "salary", "subaward" and their plurals can't be categories, since a cost would skip their rules.
   Punctuation doesn't get round that, but an accent makes another word, such as "salariés". Nor can a
   category have a comma or a semicolon.
